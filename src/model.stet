@@ -1,0 +1,116 @@
+// The queueing model: jobs move between stations, each of which serves one job at a time, in the
+// order that they came. Nothing here knows about workers.
+import json { Json }
+import random
+
+// The model's own time. The network has another clock, which counts ticks.
+pub type Time = Int where it >= 0
+
+// With numbers this small, memory runs out before a queue is long enough to overflow a Time.
+const max_number = 1_000_000_000
+
+type JobCount = Int where 0 <= it <= max_number
+type ServiceTime = Int where 1 <= it <= max_number
+
+data Service { min: ServiceTime, max: ServiceTime } where min <= max, "has a min above its max"
+
+// A name is printed in the history, where it has to read as one word.
+type Name = Text where is_name(it), "must be one word of ASCII letters, digits, - or _"
+
+fn is_name(text: Str) -> Bool {
+  not text.is_empty() and text.bytes.all(c => c.is_letter() or c.is_digit() or c is '-' | '_')
+}
+
+data StationEntry { name: Name, service: Service, jobs: JobCount = 0, next: List<Name> = [] }
+data ModelFile is Json { until: Time, seed: Int = 1, stations: List<StationEntry> }
+
+pub data Station {
+  name: Text,
+  service: Service,
+  jobs: JobCount,    // The number that are waiting here at time 0.
+  next: List<Size>,  // Each job goes on to one of these stations, or leaves if there are none.
+}
+
+pub type Model {
+  pub readonly until: Time,  // Nothing happens at this time or later.
+  pub readonly seed: Int,
+  pub readonly stations: List<Station>,
+}
+
+pub type ModelError = repeated_name(Text) | unknown_name(Text)
+
+pub ModelError is Shown {
+  fn text(self) -> Text {
+    match self {
+      :repeated_name(name) => "two stations are named {name}"
+      :unknown_name(name) => "no station is named {name}"
+    }
+  }
+}
+
+pub fn Model.parse(source: [u8]) -> Model {
+  file = json.decode_strict<ModelFile>(source)
+  var positions = Map<Text, Size>()
+  for position, entry in file.stations {
+    if positions.has(entry.name) { fail ModelError.repeated_name(entry.name) }
+    positions[entry.name] = position
+  }
+
+  stations = file.stations.map(entry => Station {
+    name: entry.name,
+    service: entry.service,
+    jobs: entry.jobs,
+    next: entry.next.map(name => positions.get(name) else fail ModelError.unknown_name(name)),
+  })
+
+  Model { until: file.until, seed: file.seed, stations }
+}
+
+// A job reaches a station. Arrivals happen in the order of these fields, so the lower job wins a
+// tie.
+pub data Arrival is Ordered { time: Time, job: Size, station: Size }
+
+// All that a station remembers, and so all that has to be saved to undo an arrival there.
+pub data StationState { free_at: Time = 0, served: Size = 0 }
+
+// What came of an arrival: an entry in the history.
+pub data Visit { arrival: Arrival, starts: Time, leaves: Time, next: Size? }
+
+// The arrivals at time 0. Jobs are numbered in the order of their stations.
+pub fn Model.first_arrivals(self) -> List<Arrival> {
+  var arrivals = List<Arrival>()
+  if @until == 0 { return arrivals }
+  for position, station in @stations {
+    for _ in 0..station.jobs {
+      arrivals.push(Arrival { time: 0, job: arrivals.size, station: position })
+    }
+  }
+
+  arrivals
+}
+
+// The service time and the next station of the job that a station serves after `served` others.
+// They depend on nothing else, so an arrival that's undone and run again draws the same ones.
+pub fn Model.draw(self, position: Size, served: Size) -> (ServiceTime, Size?) {
+  station = @stations[position]
+  var dice = random.stream((i128(@seed) << 64) + position, served)
+  duration = dice.between(station.service.min, station.service.max)
+  (duration, dice.choice(station.next))
+}
+
+// No later arrival can overtake this one, so its whole visit is known as soon as it comes.
+pub fn Model.visit(self, state: StationState, arrival: Arrival) -> Visit {
+  (duration, next) = @draw(arrival.station, state.served)
+  starts = max(arrival.time, state.free_at)
+  Visit { arrival, starts, leaves: starts + duration, next }
+}
+
+pub fn StationState.after(self, visit: Visit) -> StationState {
+  StationState { free_at: visit.leaves, served: @served + 1 }
+}
+
+// The job's next arrival, unless it leaves the model or time runs out first.
+pub fn Model.next_arrival(self, visit: Visit) -> Arrival? {
+  if visit.leaves >= @until { return none }
+  Arrival { time: visit.leaves, job: visit.arrival.job, station: try visit.next }
+}

@@ -1,0 +1,59 @@
+const two_stations = `
+  {"until": 10, "stations": [
+    {"name": "saw", "jobs": 2, "service": {"min": 3, "max": 3}, "next": ["paint"]},
+    {"name": "paint", "jobs": 1, "service": {"min": 1, "max": 4}}]}
+  `
+
+test "jobs are numbered in the order of their stations" {
+  expect Model.parse(two_stations).first_arrivals() == [
+    Arrival { time: 0, job: 0, station: 0 },
+    Arrival { time: 0, job: 1, station: 0 },
+    Arrival { time: 0, job: 2, station: 1 },
+  ]
+}
+
+test "a job waits until the station is free" {
+  model = Model.parse(two_stations)
+  arrival = Arrival { time: 2, job: 1, station: 0 }
+  expect model.visit(StationState { free_at: 1 }, arrival)
+    == Visit { arrival, starts: 2, leaves: 5, next: 1 }
+  expect model.visit(StationState { free_at: 6 }, arrival)
+    == Visit { arrival, starts: 6, leaves: 9, next: 1 }
+}
+
+test "nothing arrives at the model's end or later" {
+  model = Model.parse(two_stations)
+  arrival = Arrival { time: 2, job: 1, station: 0 }
+  expect model.next_arrival(Visit { arrival, starts: 6, leaves: 9, next: 1 })
+    == Arrival { time: 9, job: 1, station: 1 }
+  expect model.next_arrival(Visit { arrival, starts: 7, leaves: 10, next: 1 }) is none
+  expect Model.parse(two_stations.replace("10", "0")).first_arrivals().is_empty()
+}
+
+test "every service time and every route is drawn" {
+  model = Model.parse(two_stations.replace(`["paint"]`, `["paint", "saw"]`))
+  var durations = Set<Int>(), routes = Set<Int>()
+  for served in 0..100 {
+    durations.add(model.draw(1, served).0)
+    routes.add(model.draw(0, served).1 else panic("the saw has routes"))
+    expect model.draw(1, served).1 is none
+  }
+
+  expect durations.keys().sorted() == [1, 2, 3, 4]
+  expect routes.keys().sorted() == [0, 1]
+}
+
+fn refusal(part: Str, replacement: Str) -> Text {
+  _ = Model.parse(two_stations.replace(part, replacement)) catch e { return "{e}" }
+  "accepted"
+}
+
+test "a faulty model is refused, with the reason" {
+  expect refusal(`"saw"`, `"paint"`) == "two stations are named paint"
+  expect refusal(`["paint"]`, `["drill"]`) == "no station is named drill"
+  expect refusal(`"saw"`, `"band saw"`).contains("must be one word")
+  expect refusal(`"min": 1`, `"min": 0`).contains("must be 1 to 1000000000")
+  expect refusal(`"min": 1`, `"min": 5`).contains("has a min above its max")
+  expect refusal(`"jobs": 2`, `"job": 2`).contains("job isn't allowed here")
+  expect refusal("10", "-1").contains("until")
+}
