@@ -1,0 +1,86 @@
+// Small generated models, and a slow, obvious way to run them.
+import ./model { Arrival, Model, Visit }
+
+type Few = Int where 0 <= it <= 3
+type Until = Int where 0 <= it <= 40
+type Routes = List<u8> where it.size <= 3
+type StationSamples = List<StationSample> where it.size <= 6
+
+// Service times are short, so that many arrivals tie.
+data StationSample { jobs: Few, shortest: Few, spread: Few, next: Routes }
+
+pub type Sample { until: Until, seed: Int, stations: StationSamples }
+
+pub fn Sample.model(self) -> Model {
+  var entries = List<Text>()
+  for position, station in @stations {
+    shortest = 1 + station.shortest
+    service = "\{\"min\": {shortest}, \"max\": {shortest + station.spread}}"
+    next = station.next.map(route => "\"s{Int(route) % @stations.size}\"").join(",")
+    entries.push(
+      "\{\"name\": \"s{position}\", \"jobs\": {station.jobs}, \"service\": {service}, \"next\": [{next}]}"
+    )
+  }
+
+  parse("\{\"until\": {@until}, \"seed\": {@seed}, \"stations\": [{entries.join(",")}]}")
+}
+
+pub fn parse(source: [u8]) -> Model {
+  Model.parse(source) catch e { panic("bad model: {e}") }
+}
+
+pub fn workshop() -> Model { parse(workshop_source) }
+
+pub const workshop_source: [u8] = embed "../examples/workshop.json"
+
+// Steps a clock one unit at a time, with a real queue at each station. It shares only the random
+// draws with the program. It carries on past the model's end until the queues are empty, to learn
+// when the last jobs leave.
+pub fn plain_history(model: Model) -> List<Visit> {
+  count = model.stations.size
+  var queues = List.filled(count, List<Arrival>())
+  var serving = List.filled_by(count, _ => List<Visit>())
+  var served = List.filled(count, 0), history = List<Visit>(), arriving = List<Arrival>()
+  for station in 0..count {
+    for _ in 0..model.stations[station].jobs {
+      arriving.push(Arrival { time: 0, job: arriving.size, station })
+    }
+  }
+
+  var time = 0
+  while time < model.until or queues.any(queue => not queue.is_empty()) {
+    for edit at_server in serving {
+      if at_server.first() is some(visit) and visit.leaves == time {
+        if visit.next is some(station) {
+          arriving.push(Arrival { time, job: visit.arrival.job, station })
+        }
+
+        at_server.clear()
+      }
+    }
+
+    if time < model.until {
+      for arrival in arriving.sorted_by(each => each.job) { queues[arrival.station].push(arrival) }
+    }
+
+    arriving.clear()
+    for station in 0..count {
+      if queues[station].is_empty() or not serving[station].is_empty() { continue }
+      (duration, next) = model.draw(station, served[station])
+      served[station] += 1
+      visit = Visit {
+        arrival: queues[station].remove(0),
+        starts: time,
+        leaves: time + duration,
+        next,
+      }
+
+      serving[station].push(visit)
+      history.push(visit)
+    }
+
+    time += 1
+  }
+
+  history.sorted_by(visit => (visit.arrival.time, visit.arrival.job))
+}
