@@ -1,0 +1,127 @@
+// One worker's events: those that it has run and could still undo, and those that it has yet to
+// run.
+import sorted { SortedMap }
+import ./model { Arrival, Model, StationState, Time, Visit }
+
+// Later than any event, since those all come before their model's `until`.
+pub const end_of_time: Time = Int.max_value()
+
+// After a rollback, a worker may send the very same arrival again while the first one and its
+// cancellation are still on their way. The worker's number and a serial tell the two apart.
+pub data Event is Ordered { arrival: Arrival, origin: Size, serial: Size }
+
+pub fn Event.time(self) -> Time { @arrival.time }
+
+pub type Kind = event | cancellation
+pub data Message { kind: Kind, event: Event }
+
+// An event that has been run, with all that's needed to undo it.
+pub data Step { event: Event, saved: StationState, visit: Visit, caused: Event? }
+
+pub type Timeline {
+  origin: Size,
+  next_serial: Size = 0,  // A rollback leaves this alone, so no serial is used twice.
+  states: Map<Size, StationState> = Map(),
+  pub readonly done: List<Step> = [],
+  pending: SortedMap<Event, ()> = SortedMap.new(),
+  canceled_early: Set<Event> = Set(),
+}
+
+// `origin` is the worker's number, and `arrivals` are the first ones at its stations.
+pub fn Timeline.new(origin: Size, arrivals: [Arrival]) -> Timeline {
+  var timeline = Timeline { origin }
+  for arrival in arrivals {
+    event = timeline.new_event(arrival)
+    _ = timeline.pending.put(event, ())
+  }
+
+  timeline
+}
+
+fn Timeline.new_event(edit self, arrival: Arrival) -> Event {
+  @next_serial += 1
+  Event { arrival, origin: @origin, serial: @next_serial }
+}
+
+// A station that has had no arrival is still as it began.
+fn Timeline.state_of(self, station: Size) -> StationState {
+  @states.get(station) else StationState {}
+}
+
+// The time of the next event to run.
+pub fn Timeline.next_time(self) -> Time {
+  if @pending.first() is some(first) { first.key.time() } else { end_of_time }
+}
+
+// Whether this event is here, be it run or not.
+pub fn Timeline.holds(self, event: Event) -> Bool {
+  @pending.has(event)
+    or @done.get(@done.partition_point(step => step.event < event))?.event == event
+}
+
+// Whether this event's cancellation has come, and the event hasn't.
+pub fn Timeline.awaits(self, event: Event) -> Bool { @canceled_early.has(event) }
+
+// Runs the earliest event, if there is one. It's for the caller to send the event that it causes.
+pub fn Timeline.run_next(edit self, model: Model) -> Step? {
+  event = (try @pending.pop_first()).key
+  saved = @state_of(event.arrival.station)
+  visit = model.visit(saved, event.arrival)
+  caused: Event? = if model.next_arrival(visit) is some(next) { @new_event(next) } else { none }
+  step = Step { event, saved, visit, caused }
+  @states[event.arrival.station] = saved.after(visit)
+  @done.push(step)
+  step
+}
+
+// Takes a message, which may come only once. Returns the steps that it undid, the latest first.
+// It's for the caller to cancel the events that those caused.
+pub fn Timeline.receive(edit self, message: Message) -> List<Step> {
+  match message.kind {
+    :event => @add(message.event)
+    :cancellation => @cancel(message.event)
+  }
+}
+
+fn Timeline.add(edit self, event: Event) -> List<Step> {
+  if @awaits(event) {
+    _ = @canceled_early.swap_remove(event)
+    return []
+  }
+
+  undone = @rewind_to(event)
+  _ = @pending.put(event, ())
+  undone
+}
+
+fn Timeline.cancel(edit self, event: Event) -> List<Step> {
+  if not @holds(event) {
+    @canceled_early.add(event)
+    return []
+  }
+
+  undone = @rewind_to(event)
+  _ = @pending.remove(event)
+  undone
+}
+
+// Undoes every step from this event on, and leaves their events to be run again.
+fn Timeline.rewind_to(edit self, event: Event) -> List<Step> {
+  var undone = List<Step>()
+  while @done.last() is some(step) and step.event >= event {
+    @states[step.event.arrival.station] = step.saved
+    _ = @pending.put(step.event, ())
+    undone.push(step)
+    @done.truncate(@done.size - 1)
+  }
+
+  undone
+}
+
+// Gives up the steps before this time, in order, and with them the means to undo them.
+pub fn Timeline.release_before(edit self, time: Time) -> List<Step> {
+  count = @done.partition_point(step => step.event.time() < time)
+  released = copy @done[..count]
+  @done.remove_range(0, count)
+  released
+}
