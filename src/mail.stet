@@ -1,0 +1,82 @@
+// Gets each message across a faulty network exactly once, by sending it until it's confirmed and
+// ignoring the repeats. A message isn't held back for an earlier one, so they come in any order.
+import ./model { Time }
+import ./timeline { Message, end_of_time }
+
+// The network's time, which has nothing to do with the model's.
+pub type Tick = Int where it >= 0
+
+// The letters from one worker to another are numbered from 0.
+pub data LetterId { from: Size, to: Size, number: Size }
+pub data Letter { id: LetterId, message: Message }
+
+data Retry { due: Tick, id: LetterId }
+
+pub type Outbox {
+  from: Size,
+  posted_to: Map<Size, Size> = Map(),
+  pub readonly unconfirmed: Map<LetterId, Message> = Map(),
+  unsent: List<LetterId> = [],
+  retries: Deque<Retry> = Deque(),
+}
+
+pub fn Outbox.new(from: Size) -> Outbox { Outbox { from } }
+
+pub fn Outbox.post(edit self, to: Size, message: Message) {
+  id = LetterId { from: @from, to, number: @posted_to.get(to) else 0 }
+  @posted_to[to] = id.number + 1
+  @unconfirmed[id] = message
+  @unsent.push(id)
+}
+
+pub fn Outbox.confirm(edit self, id: LetterId) { _ = @unconfirmed.swap_remove(id) }
+
+// The letters to send now: new ones, and those that have waited `timeout` to be confirmed.
+pub fn Outbox.due_letters(edit self, now: Tick, timeout: Tick) -> List<Letter> {
+  var due = replace(edit @unsent, []), letters = List<Letter>()
+  while @retries.first() is some(retry) and retry.due <= now {
+    due.push(retry.id)
+    @retries.pop_front()
+  }
+
+  for id in due {
+    message = @unconfirmed.get(id) else continue
+    letters.push(Letter { id, message })
+    @retries.push_back(Retry { due: now + timeout, id })
+  }
+
+  letters
+}
+
+// The earliest time of any message that may still be on its way.
+pub fn Outbox.earliest_time(self) -> Time {
+  var earliest = end_of_time
+  for _, message in @unconfirmed { earliest = min(earliest, message.event.time()) }
+  earliest
+}
+
+// The letters that a worker has received. Only those that came out of turn take any memory.
+pub type Inbox {
+  first_missing: Map<Size, Size> = Map(),  // For each sender.
+  out_of_turn: Set<(Size, Size)> = Set(),  // Each is a sender and a letter's number.
+}
+
+pub fn Inbox.new() -> Inbox { Inbox {} }
+
+pub fn Inbox.has(self, from: Size, number: Size) -> Bool {
+  number < (@first_missing.get(from) else 0) or @out_of_turn.has((from, number))
+}
+
+// Returns false if the letter is a repeat.
+pub fn Inbox.accept(edit self, from: Size, number: Size) -> Bool {
+  if @has(from, number) { return false }
+  @out_of_turn.add((from, number))
+  var missing = @first_missing.get(from) else 0
+  while @out_of_turn.has((from, missing)) {
+    _ = @out_of_turn.swap_remove((from, missing))
+    missing += 1
+  }
+
+  @first_missing[from] = missing
+  true
+}
