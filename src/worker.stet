@@ -1,0 +1,97 @@
+// The rules that each worker follows. A worker runs its own stations' events without waiting for
+// anyone, and knows of the others only through packets.
+import ./mail { Inbox, Letter, LetterId, Outbox, Tick }
+import ./model { Arrival, Model }
+import ./timeline { Message, Step, Timeline }
+
+// Each worker has a run of neighboring stations. If there are too few, some workers have none.
+pub data Layout { stations: Size, workers: Size }
+
+pub fn Layout.owner(self, station: Size) -> Size { station * @workers / @stations }
+
+// Confirms that a letter has been delivered.
+pub data Receipt { letter: LetterId }
+
+// What a letter did to the worker that got it.
+pub type Effect =
+  | repeat          // It had come before.
+  | in_time         // It undid nothing.
+  | canceled_early  // It was an event whose cancellation had come first.
+  | rollback(undone: Size, cancellations_sent: Size)
+
+pub type Worker {
+  pub readonly id: Size,
+  layout: Layout,
+  pub readonly timeline: Timeline,
+  pub readonly outbox: Outbox,
+  pub readonly inbox: Inbox,
+}
+
+// One worker for each share of the model's stations, with the jobs that start there.
+pub fn share_out(model: Model, count: Size) -> List<Worker> {
+  layout = Layout { stations: model.stations.size, workers: count }
+  var shares = List.filled(count, List<Arrival>())
+  for arrival in model.first_arrivals() { shares[layout.owner(arrival.station)].push(arrival) }
+  List.filled_by(count, id => Worker {
+    id,
+    layout,
+    timeline: Timeline.new(id, shares[id]),
+    outbox: Outbox.new(id),
+    inbox: Inbox.new(),
+  })
+}
+
+// Runs the earliest event that this worker knows of. Returns false if there's none.
+pub fn Worker.run_next(edit self, model: Model) -> Bool {
+  step = @timeline.run_next(model) else return false
+  if step.caused is some(event) { _ = @send(Message { kind: :event, event }) }
+  true
+}
+
+// Returns true if the message has to cross the network.
+fn Worker.send(edit self, message: Message) -> Bool {
+  owner = @layout.owner(message.event.arrival.station)
+  if owner != @id {
+    @outbox.post(owner, message)
+    return true
+  }
+
+  undone = @timeline.receive(message)
+  if not undone.is_empty() {
+    panic("an event comes after its cause, so it can't have run yet")
+  }
+
+  false
+}
+
+pub fn Worker.due_letters(edit self, now: Tick, timeout: Tick) -> List<Letter> {
+  @outbox.due_letters(now, timeout)
+}
+
+// Even a repeat gets a receipt, since the first one may have been lost.
+pub fn Worker.receive_letter(edit self, letter: Letter) -> (Receipt, Effect) {
+  is_new = @inbox.accept(letter.id.from, letter.id.number)
+  effect: Effect = if is_new { @obey(letter.message) } else { :repeat }
+  (Receipt { letter: letter.id }, effect)
+}
+
+fn Worker.obey(edit self, message: Message) -> Effect {
+  was_canceled = @timeline.awaits(message.event)
+  undone = @timeline.receive(message)
+  cancellations_sent = @cancel_effects_of(undone)
+  if not undone.is_empty() { return :rollback(undone.size, cancellations_sent) }
+  if was_canceled { :canceled_early } else { :in_time }
+}
+
+// Returns how many of the cancellations are for other workers.
+fn Worker.cancel_effects_of(edit self, undone: [Step]) -> Size {
+  var sent: Size = 0
+  for step in undone {
+    event = step.caused else continue
+    if @send(Message { kind: :cancellation, event }) { sent += 1 }
+  }
+
+  sent
+}
+
+pub fn Worker.receive_receipt(edit self, receipt: Receipt) { @outbox.confirm(receipt.letter) }

@@ -1,0 +1,68 @@
+import ./samples
+import ./timeline { Kind }
+
+// A worker for each station. The slow job reaches `merge` at 5 and the quick one at 1, and `merge`
+// passes them on to `end`.
+fn junction() -> Model {
+  samples.parse(`
+    {"until": 99, "stations": [
+      {"name": "slow", "jobs": 1, "service": {"min": 5, "max": 5}, "next": ["merge"]},
+      {"name": "quick", "jobs": 1, "service": {"min": 1, "max": 1}, "next": ["merge"]},
+      {"name": "merge", "service": {"min": 6, "max": 6}, "next": ["end"]},
+      {"name": "end", "service": {"min": 1, "max": 1}}]}
+    `)
+}
+
+// Runs all that the worker can, and returns the new letters.
+fn Worker.run_all(edit self) -> List<Letter> {
+  while @run_next(junction()) {}
+  @due_letters(now: 0, timeout: 1)
+}
+
+fn contents(letters: [Letter]) -> List<(Kind, Int, Int)> {
+  letters.map(letter => {
+    Message { kind, event } = letter.message
+    (kind, Int(event.arrival.job), Int(event.time()))
+  })
+}
+
+test "a late letter makes a worker rewind, and cancel what it wrongly sent" {
+  var workers = share_out(junction(), 4)
+  slow = workers[0].run_all()[0]
+  quick = workers[1].run_all()[0]
+  expect workers[2].receive_letter(slow).1 == :in_time
+  wrong = workers[2].run_all()
+  expect contents(wrong) == [(:event, 0, 11)]
+
+  expect workers[2].receive_letter(quick).1 == :rollback(undone: 1, cancellations_sent: 1)
+  expect workers[2].receive_letter(quick).1 == :repeat
+  mended = workers[2].run_all()
+  expect contents(mended) == [(:cancellation, 0, 11), (:event, 1, 7), (:event, 0, 13)]
+
+  // The cancellation overtakes its event.
+  for letter in mended { expect workers[3].receive_letter(letter).1 == :in_time }
+  _ = workers[3].run_all()
+  expect workers[3].receive_letter(wrong[0]).1 == :canceled_early
+  _ = workers[3].run_all()
+  expect workers[3].timeline.done.map(step => step.event.time()) == [7, 13]
+}
+
+test "a worker cancels its own events without the network" {
+  var senders = share_out(junction(), 4), workers = share_out(junction(), 2)
+  edit worker = workers[1]
+  _ = worker.receive_letter(senders[0].run_all()[0])
+  expect worker.run_all().is_empty()
+  expect worker.receive_letter(senders[1].run_all()[0]).1
+    == :rollback(undone: 2, cancellations_sent: 0)
+  expect worker.run_all().is_empty()
+  expect worker.timeline.done.map(step => step.event.time()) == [1, 5, 7, 13]
+}
+
+test "a letter is sent until its receipt comes" {
+  var workers = share_out(junction(), 4)
+  letter = workers[0].run_all()[0]
+  (receipt, _) = workers[2].receive_letter(letter)
+  expect workers[0].due_letters(now: 1, timeout: 1) == [letter]
+  workers[0].receive_receipt(receipt)
+  expect workers[0].due_letters(now: 2, timeout: 1).is_empty()
+}
