@@ -1,7 +1,8 @@
 // The rules that each worker follows. A worker runs its own stations' events without waiting for
 // anyone, and knows of the others only through packets.
 import ./mail { Inbox, Letter, LetterId, Outbox, Tick }
-import ./model { Arrival, Model }
+import ./model { Arrival, Model, Time }
+import ./rounds { Poll, Report }
 import ./timeline { Message, Step, Timeline }
 
 // Each worker has a run of neighboring stations. If there are too few, some workers have none.
@@ -9,8 +10,8 @@ pub data Layout { stations: Size, workers: Size }
 
 pub fn Layout.owner(self, station: Size) -> Size { station * @workers / @stations }
 
-// Confirms that a letter has been delivered.
-pub data Receipt { letter: LetterId }
+// Confirms that a letter has been delivered, and says which round its receiver last reported in.
+pub data Receipt { letter: LetterId, round: Size }
 
 // What a letter did to the worker that got it.
 pub type Effect =
@@ -25,6 +26,9 @@ pub type Worker {
   pub readonly timeline: Timeline,
   pub readonly outbox: Outbox,
   pub readonly inbox: Inbox,
+  pub readonly round: Size = 0,     // The last round that it has reported in.
+  pub readonly reported: Time = 0,  // What it reported then.
+  pub readonly settled: Time = 0,   // The latest settled time that it has heard of.
 }
 
 // One worker for each share of the model's stations, with the jobs that start there.
@@ -72,7 +76,7 @@ pub fn Worker.due_letters(edit self, now: Tick, timeout: Tick) -> List<Letter> {
 pub fn Worker.receive_letter(edit self, letter: Letter) -> (Receipt, Effect) {
   is_new = @inbox.accept(letter.id.from, letter.id.number)
   effect: Effect = if is_new { @obey(letter.message) } else { :repeat }
-  (Receipt { letter: letter.id }, effect)
+  (Receipt { letter: letter.id, round: @round }, effect)
 }
 
 fn Worker.obey(edit self, message: Message) -> Effect {
@@ -94,4 +98,26 @@ fn Worker.cancel_effects_of(edit self, undone: [Step]) -> Size {
   sent
 }
 
-pub fn Worker.receive_receipt(edit self, receipt: Receipt) { @outbox.confirm(receipt.letter) }
+// A letter in transit is counted by its sender. If it reached its receiver after that one had
+// reported, the receiver's report may have missed it. So the sender makes its own report for that
+// round first, and only then stops counting the letter.
+pub fn Worker.receive_receipt(edit self, receipt: Receipt) {
+  @report_in(receipt.round)
+  @outbox.confirm(receipt.letter)
+}
+
+// Returns the answer, and the steps that the poll's news has settled, whose states are now
+// released.
+pub fn Worker.receive_poll(edit self, poll: Poll) -> (Report, List<Step>) {
+  @report_in(poll.round)
+  @settled = max(@settled, poll.settled)  // An old poll may come after a newer one.
+  released = @timeline.release_before(@settled)
+  (Report { from: @id, round: @round, earliest: @reported }, released)
+}
+
+// A worker works out its report once for each round, and repeats it however often it's asked.
+fn Worker.report_in(edit self, round: Size) {
+  if round <= @round { return }
+  @round = round
+  @reported = min(@timeline.next_time(), @outbox.earliest_time())
+}

@@ -1,5 +1,5 @@
 import ./samples
-import ./timeline { Kind }
+import ./timeline { Kind, end_of_time }
 
 // A worker for each station. The slow job reaches `merge` at 5 and the quick one at 1, and `merge`
 // passes them on to `end`.
@@ -65,4 +65,39 @@ test "a letter is sent until its receipt comes" {
   expect workers[0].due_letters(now: 1, timeout: 1) == [letter]
   workers[0].receive_receipt(receipt)
   expect workers[0].due_letters(now: 2, timeout: 1).is_empty()
+}
+
+fn Worker.answer(edit self, round: Size) -> Time {
+  @receive_poll(Poll { to: @id, round, settled: 0 }).0.earliest
+}
+
+test "a report counts events that haven't run, and letters in transit" {
+  var workers = share_out(junction(), 4)
+  expect workers[0].answer(round: 1) == 0
+  letter = workers[0].run_all()[0]
+  expect workers[0].answer(round: 1) == 0
+  expect workers[0].answer(round: 2) == 5
+  (receipt, _) = workers[2].receive_letter(letter)
+  workers[0].receive_receipt(receipt)
+  expect workers[0].answer(round: 3) == end_of_time
+  expect workers[2].answer(round: 3) == 5
+}
+
+test "a letter that's delivered between two workers' reports is still counted" {
+  var workers = share_out(junction(), 4)
+  letter = workers[0].run_all()[0]
+  expect workers[2].answer(round: 1) == end_of_time
+  (receipt, _) = workers[2].receive_letter(letter)
+  workers[0].receive_receipt(receipt)
+  expect workers[0].answer(round: 1) == 5
+}
+
+test "a poll releases what it settles, and an old one takes nothing back" {
+  var workers = share_out(junction(), 1)
+  edit worker = workers[0]
+  _ = worker.run_all()
+  (_, released) = worker.receive_poll(Poll { to: 0, round: 3, settled: 5 })
+  expect released.map(step => step.event.time()) == [0, 0, 1]
+  expect worker.receive_poll(Poll { to: 0, round: 2, settled: 1 }).1.is_empty()
+  expect worker.settled == 5 and worker.round == 3
 }
