@@ -1,0 +1,83 @@
+// A simulated network, which loses, repeats, delays and reorders packets but never changes one.
+import random
+import ./cluster { Packet }
+import ./mail { Tick }
+
+pub type Percent = Int where 0 <= it <= 100
+pub type Loss = Int where 0 <= it <= 99  // If everything were lost, no run could end.
+pub type Ticks = Int where 1 <= it <= 1_000_000
+
+pub data Faults {
+  loss: Loss,
+  repeats: Percent,
+  delay: Ticks,    // A packet takes from 1 to this many ticks.
+  outage: Ticks?,  // How long a worker is cut off for, each time that one is.
+}
+
+pub data Traffic { sent: Size = 0, lost: Size = 0, repeated: Size = 0 }
+
+data Flight { lands: Tick, packet: Packet }
+
+fn lands_first(a: Flight, b: Flight) -> Bool { a.lands < b.lands }
+
+pub type Network {
+  faults: Faults,
+  workers: Size,
+  dice: random.Rng,
+  pub readonly now: Tick = 0,
+  cut_off: Size? = none,
+  flights: Heap<Flight> = Heap(),
+  pub readonly traffic: Traffic = Traffic {},
+}
+
+pub fn Network.new(faults: Faults, workers: Size, dice: random.Rng) -> Network {
+  Network { faults, workers, dice }
+}
+
+// The longest that a packet and its reply can take, if neither is lost.
+pub fn Network.round_trip(self) -> Tick { 2 * @faults.delay }
+
+// Each stretch of time has an outage by the toss of a coin. Outages that came regularly could fall
+// in step with a node's retries, and swallow them all.
+pub fn Network.tick(edit self) {
+  @now += 1
+  if @faults.outage is some(length) and @now % length == 0 {
+    @cut_off = if @happens(50) { @dice.below(@workers) } else { none }
+  }
+}
+
+fn Network.happens(edit self, chance: Percent) -> Bool { @dice.below(100) < chance }
+
+fn involves(packet: Packet, worker: Size) -> Bool {
+  match packet {
+    :letter(letter) => worker == letter.id.from or worker == letter.id.to
+    :receipt(receipt) => worker == receipt.letter.from or worker == receipt.letter.to
+    :poll(poll) => worker == poll.to
+    :report(report) => worker == report.from
+  }
+}
+
+pub fn Network.send(edit self, packet: Packet) {
+  @traffic.sent += 1
+  if (@cut_off is some(worker) and involves(packet, worker)) or @happens(@faults.loss) {
+    @traffic.lost += 1
+    return
+  }
+
+  @launch(packet)
+  if @happens(@faults.repeats) {
+    @traffic.repeated += 1
+    @launch(packet)
+  }
+}
+
+fn Network.launch(edit self, packet: Packet) {
+  lands = @now + @dice.between(1, @faults.delay)
+  @flights.push(Flight { lands, packet }, lands_first)
+}
+
+// Takes a packet that has landed by now, if there is one.
+pub fn Network.next_landed(edit self) -> Packet? {
+  if (try @flights.peek()).lands > @now { return none }
+  @flights.pop(lands_first)?.packet
+}
