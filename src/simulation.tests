@@ -1,0 +1,70 @@
+import ./network { Percent }
+import ./samples { Sample, plain_history, workshop }
+
+// Checks the rules from just what a run tells.
+fn check(model: Model, setup: Setup) -> Totals {
+  var history = List<Visit>(), settled = 0, released = 0
+  totals = run(model, setup, (_, happening) => match happening {
+    :event(visit) => {
+      expect visit.arrival.time < settled
+      history.push(visit)
+    }
+    :rollback(_, message, _, _) | :canceled_early(_, message) => {
+      expect message.event.time() >= settled
+    }
+    :round_over(_, time) => {
+      expect time >= settled
+      settled = time
+    }
+    :released(_, before, states) => {
+      expect before <= settled
+      released += states
+    }
+  })
+
+  expect history == plain_history(model)
+  expect released == history.size and totals.states_released == released
+  expect totals.events_run - totals.events_undone == history.size
+  totals
+}
+
+// These are small so that a run is quick. The test after this one has the extremes.
+type Small = Int where 1 <= it <= 8
+type ModestLoss = Int where 0 <= it <= 70
+
+data SmallSetup {
+  workers: Small,
+  speed: Small,
+  period: Small,
+  loss: ModestLoss,
+  repeats: Percent,
+  delay: Small,
+  outage: Small?,
+  seed: Int,
+}
+
+test "the settled history is that of one worker" (sample: Sample, small: SmallSetup) {
+  SmallSetup { workers, speed, period, loss, repeats, delay, outage, seed } = small
+  faults = Faults { loss, repeats, delay, outage: outage.map(length => Ticks(length)) }
+  _ = check(sample.model(), Setup { workers, speed, period, faults, seed })
+}
+
+const rough = Faults { loss: 20, repeats: 20, delay: 8, outage: 30 }
+const usual = Setup { workers: 3, speed: 4, period: 10, faults: rough, seed: 1 }
+
+test "a run ends at the extremes too" {
+  setup = each(
+    Setup { ..usual, faults: Faults { ..rough, loss: 99, delay: 1 }, period: 1 },
+    Setup { ..usual, faults: Faults { ..rough, delay: 1000, repeats: 100 } },
+    Setup { ..usual, faults: Faults { ..rough, outage: 5000 } },
+    Setup { ..usual, faults: Faults { ..rough, outage: 1, delay: 1 }, period: 2, workers: 1 },
+    Setup { ..usual, workers: 200 },
+    Setup { ..usual, speed: 1_000_000, period: 10_000 },
+  )
+  _ = check(workshop(), setup)
+}
+
+test "several workers do roll back, and one alone never does" {
+  expect check(workshop(), usual).rollbacks > 0
+  expect check(workshop(), Setup { ..usual, workers: 1 }).rollbacks == 0
+}
