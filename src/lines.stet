@@ -1,5 +1,8 @@
 // The lines that the command prints. Each begins with a word that says what kind it is.
-import ./model { Model, Visit }
+import ./mail { Tick }
+import ./model { Model, Time, Visit }
+import ./simulation { Happening, Totals }
+import ./timeline { Message, end_of_time }
 
 pub fn event(model: Model, visit: Visit) -> Text {
   arrival = visit.arrival
@@ -11,4 +14,47 @@ pub fn event(model: Model, visit: Visit) -> Text {
 
   "event     time {arrival.time}: job {arrival.job} reaches {model.stations[arrival.station].name}, "
     + "waits {visit.starts - arrival.time}, leaves {destination} at {visit.leaves}"
+}
+
+pub fn happening(model: Model, tick: Tick, what: Happening) -> Text {
+  match what {
+    :event(visit) => event(model, visit)
+    :rollback(worker, cause, undone, cancellations_sent) => {
+      "rollback  tick {tick}: worker {worker} gets {describe(model, cause)}, "
+        + "undoes {undone.with_noun("event", "events")}, "
+        + "sends {cancellations_sent.with_noun("cancellation", "cancellations")}"
+    }
+    :canceled_early(worker, message) => {
+      "dropped   tick {tick}: worker {worker} gets {describe(model, message)}, "
+        + "whose cancellation came first"
+    }
+    :round_over(round, settled) => "settled   tick {tick}: round {round}, up to {moment(settled)}"
+    :released(worker, before, states) => {
+      "released  tick {tick}: worker {worker} frees "
+        + "{states.with_noun("saved state", "saved states")} from before {moment(before)}"
+    }
+  }
+}
+
+fn describe(model: Model, message: Message) -> Text {
+  arrival = message.event.arrival
+  what = "job {arrival.job} at {model.stations[arrival.station].name} for time {arrival.time}"
+  match message.kind {
+    :event => what
+    :cancellation => "a cancellation of {what}"
+  }
+}
+
+fn moment(time: Time) -> Text {
+  if time == end_of_time { "the end" } else { "time {time}" }
+}
+
+pub fn summary(totals: Totals) -> List<Text> {
+  Totals { events_run, events_undone, traffic, .. } = totals
+  [
+    "total     ticks {totals.ticks}, rounds {totals.rounds}, rollbacks {totals.rollbacks}",
+    "total     events run {events_run}, undone {events_undone}, settled {events_run - events_undone}",
+    "total     states released {totals.states_released}, most held at once {totals.most_states_held}",
+    "total     packets sent {traffic.sent}, lost {traffic.lost}, repeated {traffic.repeated}",
+  ]
 }

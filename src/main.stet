@@ -3,17 +3,46 @@ import io
 import system
 import ./in_order
 import ./lines
-import ./model { Model, ModelError }
+import ./model { Model }
+import ./network { Faults, Loss, Percent, Ticks }
+import ./simulation { Setup, Speed, WorkerCount }
 
-// Runs a queueing model, and prints its history.
+// Runs a queueing model on optimistic workers, over a faulty simulated network. Prints the settled
+// history, the rollbacks, the rounds and the saved states that are released.
 data Options {
-  model: cli.FileOrDash,  // the model, in JSON, or - for standard input
+  model: cli.FileOrDash,     // the model, in JSON, or - for standard input
+  workers: WorkerCount = 3,  // how many workers share the stations
+  speed: Speed = 4,          // the most events that a worker runs in a tick
+  period: Ticks = 10,        // ticks between the coordinator's polls
+  loss: Loss = 10,           // percent of packets that are lost
+  repeats: Percent = 5,      // percent of packets that come twice
+  delay: Ticks = 5,          // the most ticks that a packet takes
+  outage: Ticks?,            // now and then, cut a worker off for this many ticks
+  seed: Int = 1,             // decides the faults and the workers' pace, but not the history
+  history: Bool,             // print only the settled history
+  in_order: Bool,            // print the history from one worker, with no network
 }
 
 Options is cli.Cli { model as "MODEL" }
 
+fn Options.setup(self) -> Setup {
+  faults = Faults { loss: @loss, repeats: @repeats, delay: @delay, outage: @outage }
+  Setup { workers: @workers, speed: @speed, period: @period, faults, seed: @seed }
+}
+
 fn read_model(file: cli.FileOrDash) -> Model {
   Model.parse(io.reader_or_stdin(file.path()).read_all())
+}
+
+fn simulate_and_print(model: Model, setup: Setup, only_history: Bool) {
+  totals = simulation.run(model, setup, (tick, happening) => {
+    if not only_history or happening is :event(_) {
+      Console.print(lines.happening(model, tick, happening))
+    }
+  })
+
+  if only_history { return }
+  for line in lines.summary(totals) { Console.print(line) }
 }
 
 fn main() -> u8 {
@@ -22,6 +51,11 @@ fn main() -> u8 {
     return io.report(2, "settle: {system.unquoted_line("{e}")}")
   }
 
-  in_order.run(model, visit => Console.print(lines.event(model, visit)))
+  if options.in_order {
+    in_order.run(model, visit => Console.print(lines.event(model, visit)))
+  } else {
+    simulate_and_print(model, options.setup(), only_history: options.history)
+  }
+
   0
 }

@@ -1,5 +1,6 @@
 // These tests run the real main on a simulated machine.
 import server/scenarios { CommandResult, run_command }
+import ./samples { workshop_source }
 
 const pair = `
   {"until": 6, "stations": [
@@ -18,13 +19,72 @@ const pair_history = """
   """
 
 fn with_tool(scene: fn()) {
-  scenarios.run(main, autostart: false, files: [("pair.json", pair)], scene)
+  workshop = workshop_source.utf8() else panic("the example is text")
+  scenarios.run(
+    main,
+    autostart: false,
+    files: [("pair.json", pair), ("workshop.json", workshop)],
+    scene,
+  )
 }
 
 test "the history is printed in order" with scenarios {
   with_tool(() => {
-    expect run_command("pair.json") == CommandResult { stdout: pair_history }
-    expect run_command("-", input: pair) == CommandResult { stdout: pair_history }
+    expect run_command("pair.json --in-order") == CommandResult { stdout: pair_history }
+    expect run_command("pair.json --history") == CommandResult { stdout: pair_history }
+    expect run_command("- --history", input: pair) == CommandResult { stdout: pair_history }
+  })
+}
+
+test "a whole run shows the same history among its rollbacks, rounds and releases" with scenarios {
+  with_tool(() => {
+    output = run_command("workshop.json").stdout
+    expect output.lines().filter(line => line.starts_with("event "))
+      == run_command("workshop.json --in-order").stdout.lines()
+
+    for line in [
+      "rollback  tick 9: worker 0 gets job 0 at saw for time 8, undoes 2 events, sends 2 cancellations",
+      "rollback  tick 15: worker 0 gets a cancellation of job 3 at saw for time 19, undoes 1 event,",
+      "dropped   tick 14: worker 1 gets job 2 at paint for time 14, whose cancellation came first",
+      "settled   tick 20: round 1, up to time 3",
+      "released  tick 23: worker 0 frees 3 saved states from before time 3",
+      "settled   tick 48: round 3, up to the end",
+      "total     ticks 55, rounds 3, rollbacks 15",
+      "total     events run 53, undone 33, settled 20",
+      "total     states released 20, most held at once 21",
+      "total     packets sent 88, lost 7, repeated 2",
+    ] {
+      expect output.contains(line)
+    }
+  })
+}
+
+test "a run repeats exactly, and each option changes the run but not the history" with scenarios {
+  with_tool(() => {
+    usual = run_command("workshop.json")
+    history = run_command("workshop.json --in-order")
+    expect run_command("workshop.json") == usual
+    for option in [
+      "workers 5", "speed 1", "period 3", "loss 60", "repeats 90", "delay 20", "outage 9", "seed 2",
+    ] {
+      expect run_command("workshop.json --{option}").stdout != usual.stdout
+      expect run_command("workshop.json --history --{option}") == history
+    }
+  })
+}
+
+test "a model with nothing in it settles at once" with scenarios {
+  with_tool(() => {
+    expect run_command("- --history", input: `{"until": 5, "stations": []}`) == CommandResult {}
+  })
+}
+
+test "options under which no run could end are refused" with scenarios {
+  with_tool(() => {
+    for option in ["workers 0", "speed 0", "period 0", "loss 100", "delay 0", "outage 0"] {
+      outcome = run_command("pair.json --{option}")
+      expect outcome.exit_code == 2 and outcome.stdout.is_empty()
+    }
   })
 }
 
