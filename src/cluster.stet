@@ -25,9 +25,9 @@ pub fn Cluster.new(model: Model, workers: Size) -> Cluster {
   Cluster { workers: share_out(model, workers), coordinator: Coordinator.new(workers) }
 }
 
-// Returns false if the worker has no event to run.
-pub fn Cluster.run_next(edit self, worker: Size, model: Model) -> Bool {
-  @workers[worker].run_next(model)
+// Returns false if the worker has no event that it may run.
+pub fn Cluster.run_next(edit self, worker: Size, model: Model, window: Time? = none) -> Bool {
+  @workers[worker].run_next(model, window)
 }
 
 pub fn Cluster.due_letters(edit self, worker: Size, now: Tick, timeout: Tick) -> List<Packet> {

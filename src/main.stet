@@ -3,7 +3,7 @@ import io
 import system
 import ./in_order
 import ./lines
-import ./model { Model }
+import ./model { Model, Time }
 import ./network { Faults, Loss, Percent, Ticks }
 import ./simulation { Setup, Speed, WorkerCount }
 
@@ -13,6 +13,7 @@ data Options {
   model: cli.FileOrDash,     // the model, in JSON, or - for standard input
   workers: WorkerCount = 3,  // how many workers share the stations
   speed: Speed = 4,          // the most events that a worker runs in a tick
+  window: Time?,             // run no event that's further than this past the settled time
   period: Ticks = 10,        // ticks between the coordinator's polls
   loss: Loss = 10,           // percent of packets that are lost
   repeats: Percent = 5,      // percent of packets that come twice
@@ -27,7 +28,7 @@ Options is cli.Cli { model as "MODEL" }
 
 fn Options.setup(self) -> Setup {
   faults = Faults { loss: @loss, repeats: @repeats, delay: @delay, outage: @outage }
-  Setup { workers: @workers, speed: @speed, period: @period, faults, seed: @seed }
+  Setup { workers: @workers, speed: @speed, window: @window, period: @period, faults, seed: @seed }
 }
 
 fn read_model(file: cli.FileOrDash) -> Model {

@@ -65,7 +65,8 @@ test "a run repeats exactly, and each option changes the run but not the history
     history = run_command("workshop.json --in-order")
     expect run_command("workshop.json") == usual
     for option in [
-      "workers 5", "speed 1", "period 3", "loss 60", "repeats 90", "delay 20", "outage 9", "seed 2",
+      "workers 5", "speed 1", "window 2", "period 3", "loss 60", "repeats 90", "delay 20",
+      "outage 9", "seed 2",
     ] {
       expect run_command("workshop.json --{option}").stdout != usual.stdout
       expect run_command("workshop.json --history --{option}") == history

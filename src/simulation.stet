@@ -11,8 +11,9 @@ pub type Speed = Int where 1 <= it <= 1_000_000
 
 pub data Setup {
   workers: WorkerCount,
-  speed: Speed,   // In each tick, a worker runs from none to this many events.
-  period: Ticks,  // How often the coordinator polls.
+  speed: Speed,          // In each tick, a worker runs from none to this many events.
+  window: Time? = none,  // How far past the settled time a worker may run.
+  period: Ticks,         // How often the coordinator polls.
   faults: Faults,
   seed: Int,
 }
@@ -98,7 +99,7 @@ fn Simulation.tick(edit self, model: Model) -> List<Happening> {
 
 fn Simulation.work(edit self, worker: Size, model: Model) {
   for _ in 0..@dice.between(0, @setup.speed) {
-    if not @cluster.run_next(worker, model) { break }
+    if not @cluster.run_next(worker, model, @setup.window) { break }
     @totals.events_run += 1
   }
 

@@ -35,6 +35,7 @@ type ModestLoss = Int where 0 <= it <= 70
 data SmallSetup {
   workers: Small,
   speed: Small,
+  window: Small?,
   period: Small,
   loss: ModestLoss,
   repeats: Percent,
@@ -44,9 +45,16 @@ data SmallSetup {
 }
 
 test "the settled history is that of one worker" (sample: Sample, small: SmallSetup) {
-  SmallSetup { workers, speed, period, loss, repeats, delay, outage, seed } = small
+  SmallSetup { workers, speed, window, period, loss, repeats, delay, outage, seed } = small
   faults = Faults { loss, repeats, delay, outage: outage.map(length => Ticks(length)) }
-  _ = check(sample.model(), Setup { workers, speed, period, faults, seed })
+  _ = check(sample.model(), Setup {
+    workers,
+    speed,
+    window: window.map(limit => Time(limit)),
+    period,
+    faults,
+    seed,
+  })
 }
 
 const rough = Faults { loss: 20, repeats: 20, delay: 8, outage: 30 }
@@ -59,6 +67,7 @@ test "a run ends at the extremes too" {
     Setup { ..usual, faults: Faults { ..rough, outage: 5000 } },
     Setup { ..usual, faults: Faults { ..rough, outage: 1, delay: 1 }, period: 2, workers: 1 },
     Setup { ..usual, workers: 200 },
+    Setup { ..usual, window: 0 },
     Setup { ..usual, speed: 1_000_000, period: 10_000 },
   )
   _ = check(workshop(), setup)

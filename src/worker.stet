@@ -45,8 +45,11 @@ pub fn share_out(model: Model, count: Size) -> List<Worker> {
   })
 }
 
-// Runs the earliest event that this worker knows of. Returns false if there's none.
-pub fn Worker.run_next(edit self, model: Model) -> Bool {
+// Runs the earliest event that this worker knows of. Returns false if there's none, or if it's more
+// than `window` past the settled time. The earliest event of all is never held back for good, since
+// the rounds bring the settled time right up to it.
+pub fn Worker.run_next(edit self, model: Model, window: Time? = none) -> Bool {
+  if window is some(limit) and @timeline.next_time() - @settled > limit { return false }
   step = @timeline.run_next(model) else return false
   if step.caused is some(event) { _ = @send(Message { kind: :event, event }) }
   true

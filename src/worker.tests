@@ -101,3 +101,13 @@ test "a poll releases what it settles, and an old one takes nothing back" {
   expect worker.receive_poll(Poll { to: 0, round: 2, settled: 1 }).1.is_empty()
   expect worker.settled == 5 and worker.round == 3
 }
+
+test "a window holds a worker back until more is settled" {
+  var workers = share_out(junction(), 1)
+  edit worker = workers[0]
+  while worker.run_next(junction(), window: 1) {}
+  expect worker.timeline.next_time() == 5
+  _ = worker.receive_poll(Poll { to: 0, round: 1, settled: 5 })
+  while worker.run_next(junction(), window: 2) {}
+  expect worker.timeline.next_time() == 13
+}
