@@ -100,6 +100,11 @@ pub fn Model.draw(self, position: Size, served: Size) -> (ServiceTime, Size?) {
 
 // No later arrival can overtake this one, so its whole visit is known as soon as it comes.
 pub fn Model.visit(self, state: StationState, arrival: Arrival) -> Visit {
+  // A station serves one job at a time, and a job never leaves as soon as it comes.
+  claim result.arrival == arrival
+  claim result.starts >= arrival.time and result.starts >= state.free_at
+  claim result.leaves > result.starts
+
   (duration, next) = @draw(arrival.station, state.served)
   starts = max(arrival.time, state.free_at)
   Visit { arrival, starts, leaves: starts + duration, next }

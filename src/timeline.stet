@@ -16,7 +16,13 @@ pub type Kind = event | cancellation
 pub data Message { kind: Kind, event: Event }
 
 // An event that has been run, with all that's needed to undo it.
-pub data Step { event: Event, saved: StationState, visit: Visit, caused: Event? }
+pub type Step {
+  pub readonly event: Event,
+  saved: StationState,
+  pub readonly visit: Visit,
+  pub readonly caused: Event?,
+}
+  claim if @caused is some(effect) { effect.time() > @event.time() }
 
 pub type Timeline {
   origin: Size,
@@ -25,6 +31,20 @@ pub type Timeline {
   pub readonly done: List<Step> = [],
   pending: SortedMap<Event, ()> = SortedMap.new(),
   canceled_early: Set<Event> = Set(),
+}
+  claim @pending.is_valid()
+  // Events have been run in order, and none has been skipped.
+  claim every j in 0..@done.size {
+    every i in 0..j { @done[i].event < @done[j].event }
+  }
+  claim every event: Event {
+    if @pending.has(event) {
+      every step in @done { step.event < event }
+    }
+  }
+
+pub spec fn Timeline.has(self, event: Event) -> Bool {
+  @pending.has(event) or any step in @done { step.event == event }
 }
 
 // `origin` is the worker's number, and `arrivals` are the first ones at its stations.
@@ -55,6 +75,8 @@ pub fn Timeline.next_time(self) -> Time {
 
 // Whether this event is here, be it run or not.
 pub fn Timeline.holds(self, event: Event) -> Bool {
+  claim result == @has(event)
+
   @pending.has(event)
     or @done.get(@done.partition_point(step => step.event < event))?.event == event
 }
@@ -64,6 +86,9 @@ pub fn Timeline.awaits(self, event: Event) -> Bool { @canceled_early.has(event) 
 
 // Runs the earliest event, if there is one. It's for the caller to send the event that it causes.
 pub fn Timeline.run_next(edit self, model: Model) -> Step? {
+  claim @next_time() >= (old self).next_time()
+  claim if result is some(step) { step.event.time() == (old self).next_time() }
+
   event = (try @pending.pop_first()).key
   saved = @state_of(event.arrival.station)
   visit = model.visit(saved, event.arrival)
@@ -77,6 +102,29 @@ pub fn Timeline.run_next(edit self, model: Model) -> Step? {
 // Takes a message, which may come only once. Returns the steps that it undid, the latest first.
 // It's for the caller to cancel the events that those caused.
 pub fn Timeline.receive(edit self, message: Message) -> List<Step> {
+  // A message touches no event but its own. The others may have to be run again, but none is lost.
+  claim every other: Event {
+    other == message.event
+      or (@has(other) == (old self).has(other) and @awaits(other) == (old self).awaits(other))
+  }
+
+  // A cancellation removes its event, or else waits for it.
+  claim if message.kind is :cancellation {
+    not @has(message.event)
+      and @awaits(message.event)
+        == ((old self).awaits(message.event) or not (old self).has(message.event))
+  }
+
+  // A new event is kept, unless its cancellation came first. Then both are gone.
+  claim if message.kind is :event and not (old self).has(message.event) {
+    @has(message.event) == not (old self).awaits(message.event) and not @awaits(message.event)
+  }
+
+  // Nothing from before the message's time is undone, and all that's undone is returned.
+  claim old @done == @done + result.reversed()
+  claim every step in result { step.event.time() >= message.event.time() }
+  claim @next_time() >= min((old self).next_time(), message.event.time())
+
   match message.kind {
     :event => @add(message.event)
     :cancellation => @cancel(message.event)
@@ -107,6 +155,16 @@ fn Timeline.cancel(edit self, event: Event) -> List<Step> {
 
 // Undoes every step from this event on, and leaves their events to be run again.
 fn Timeline.rewind_to(edit self, event: Event) -> List<Step> {
+  claim old @done == @done + result.reversed()
+  claim every step in result { step.event >= event }
+  claim every step in @done { step.event < event }
+  claim every other: Event { @has(other) == (old self).has(other) }
+  claim every other: Event {
+    if @pending.has(other) { (old @pending).has(other) or other >= event }
+  }
+
+  claim identical(@canceled_early, old @canceled_early)
+
   var undone = List<Step>()
   while @done.last() is some(step) and step.event >= event {
     @states[step.event.arrival.station] = step.saved
@@ -120,6 +178,12 @@ fn Timeline.rewind_to(edit self, event: Event) -> List<Step> {
 
 // Gives up the steps before this time, in order, and with them the means to undo them.
 pub fn Timeline.release_before(edit self, time: Time) -> List<Step> {
+  // Exactly the steps before the time are released.
+  claim old @done == result + @done
+  claim every step in result { step.event.time() < time }
+  claim every step in @done { step.event.time() >= time }
+  claim @next_time() == (old self).next_time()
+
   count = @done.partition_point(step => step.event.time() < time)
   released = copy @done[..count]
   @done.remove_range(0, count)
