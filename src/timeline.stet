@@ -31,6 +31,8 @@ pub type Timeline {
   pub readonly done: List<Step> = [],
   pending: SortedMap<Event, ()> = SortedMap.new(),
   canceled_early: Set<Event> = Set(),
+  // Every step that hasn't been undone, including those that have been released.
+  history: ProofOnly<List<Step>> = proof_only([]),
 }
   claim @pending.is_valid()
   // Events have been run in order, and none has been skipped.
@@ -42,6 +44,29 @@ pub type Timeline {
       every step in @done { step.event < event }
     }
   }
+  // A rollback leaves no trace: each station is just as the steps that weren't undone have left it.
+  claim @done.size <= @history.size and @history[@history.size - @done.size..] == @done
+  claim every station: Size {
+    is_left_by(@states.get(station) else StationState {}, @history, station)
+  }
+  claim every at, step in @history {
+    is_left_by(step.saved, @history[..at], step.event.arrival.station)
+  }
+
+// Whether these steps, and no others, leave the station in this state.
+spec fn is_left_by(state: StationState, steps: [Step], station: Int) -> Bool {
+  state.served == served_by(steps, station) and state.free_at == free_after(steps, station)
+}
+
+spec fn served_by(steps: [Step], station: Int) -> Int {
+  steps.count(step => step.event.arrival.station == station)
+}
+
+spec fn free_after(steps: [Step], station: Int) -> Int {
+  last = steps.last() else return 0
+  if last.event.arrival.station == station { return last.visit.leaves }
+  free_after(steps[..steps.size - 1], station)
+}
 
 pub spec fn Timeline.has(self, event: Event) -> Bool {
   @pending.has(event) or any step in @done { step.event == event }
@@ -88,6 +113,7 @@ pub fn Timeline.awaits(self, event: Event) -> Bool { @canceled_early.has(event) 
 pub fn Timeline.run_next(edit self, model: Model) -> Step? {
   claim @next_time() >= (old self).next_time()
   claim if result is some(step) { step.event.time() == (old self).next_time() }
+  claim if result is some(step) { step.visit == model.visit(step.saved, step.event.arrival) }
 
   event = (try @pending.pop_first()).key
   saved = @state_of(event.arrival.station)
@@ -96,6 +122,7 @@ pub fn Timeline.run_next(edit self, model: Model) -> Step? {
   step = Step { event, saved, visit, caused }
   @states[event.arrival.station] = saved.after(visit)
   @done.push(step)
+  @history = proof_only(@history + [step])
   step
 }
 
@@ -171,6 +198,7 @@ fn Timeline.rewind_to(edit self, event: Event) -> List<Step> {
     _ = @pending.put(step.event, ())
     undone.push(step)
     @done.truncate(@done.size - 1)
+    @history = proof_only(@history[..@history.size - 1])
   }
 
   undone
