@@ -19,10 +19,31 @@ pub type Outbox {
   unsent: List<LetterId> = [],
   retries: Deque<Retry> = Deque(),
 }
+  claim every id, _ in @unconfirmed { id.number < (@posted_to.get(id.to) else 0) }
+
+pub spec fn Outbox.holds(self, letter: Letter) -> Bool {
+  @unconfirmed.get(letter.id) == letter.message
+}
+
+pub spec fn Outbox.holds_all_of(self, earlier: Outbox) -> Bool {
+  every id, message in earlier.unconfirmed { @unconfirmed.get(id) == message }
+}
+
+pub spec fn Outbox.is_clear_before(self, time: Int) -> Bool {
+  every _, message in @unconfirmed { message.event.time() >= time }
+}
 
 pub fn Outbox.new(from: Size) -> Outbox { Outbox { from } }
 
 pub fn Outbox.post(edit self, to: Size, message: Message) {
+  // It adds this message, and leaves the others alone.
+  claim any id, held in @unconfirmed {
+    id.to == to and held == message and not (old @unconfirmed).has(id)
+  }
+
+  claim @holds_all_of(old self)
+  claim every id, held in @unconfirmed { (old @unconfirmed).get(id) == held or held == message }
+
   id = LetterId { from: @from, to, number: @posted_to.get(to) else 0 }
   @posted_to[to] = id.number + 1
   @unconfirmed[id] = message
@@ -33,6 +54,9 @@ pub fn Outbox.confirm(edit self, id: LetterId) { _ = @unconfirmed.swap_remove(id
 
 // The letters to send now: new ones, and those that have waited `timeout` to be confirmed.
 pub fn Outbox.due_letters(edit self, now: Tick, timeout: Tick) -> List<Letter> {
+  claim every letter in result { @holds(letter) }
+  claim identical(@unconfirmed, old @unconfirmed)
+
   var due = replace(edit @unsent, []), letters = List<Letter>()
   while @retries.first() is some(retry) and retry.due <= now {
     due.push(retry.id)
@@ -50,6 +74,11 @@ pub fn Outbox.due_letters(edit self, now: Tick, timeout: Tick) -> List<Letter> {
 
 // The earliest time of any message that may still be on its way.
 pub fn Outbox.earliest_time(self) -> Time {
+  claim @is_clear_before(result)
+  claim every time: Time {
+    if @is_clear_before(time) { time <= result }
+  }
+
   var earliest = end_of_time
   for _, message in @unconfirmed { earliest = min(earliest, message.event.time()) }
   earliest
@@ -69,10 +98,27 @@ pub fn Inbox.has(self, from: Size, number: Size) -> Bool {
 
 // Returns false if the letter is a repeat.
 pub fn Inbox.accept(edit self, from: Size, number: Size) -> Bool {
+  // A letter is accepted the first time that it comes, and never again.
+  claim result == not (old self).has(from, number)
+  claim every sender: Size {
+    every other: Size {
+      @has(sender, other) == ((old self).has(sender, other) or (sender == from and other == number))
+    }
+  }
+
   if @has(from, number) { return false }
   @out_of_turn.add((from, number))
+  spec accepted = self
   var missing = @first_missing.get(from) else 0
   while @out_of_turn.has((from, missing)) {
+    invariant identical(@first_missing, accepted.first_missing)
+    invariant missing >= (@first_missing.get(from) else 0)
+    invariant every sender: Size {
+      every other: Size {
+        accepted.has(sender, other) == (@has(sender, other) or (sender == from and other < missing))
+      }
+    }
+
     _ = @out_of_turn.swap_remove((from, missing))
     missing += 1
   }

@@ -3,7 +3,7 @@
 import ./mail { Inbox, Letter, LetterId, Outbox, Tick }
 import ./model { Arrival, Model, Time }
 import ./rounds { Poll, Report }
-import ./timeline { Message, Step, Timeline }
+import ./timeline { Message, Step, Timeline, end_of_time }
 
 // Each worker has a run of neighboring stations. If there are too few, some workers have none.
 pub data Layout { stations: Size, workers: Size }
@@ -30,6 +30,26 @@ pub type Worker {
   pub readonly reported: Time = 0,  // What it reported then.
   pub readonly settled: Time = 0,   // The latest settled time that it has heard of.
 }
+  // The settled time that a worker knows never moves backward.
+  claim every method { @settled >= old @settled }
+
+// It has no event left to run from before this time, and no such message that's unconfirmed.
+pub spec fn Worker.is_clear_before(self, time: Int) -> Bool {
+  @timeline.next_time() >= time and @outbox.is_clear_before(time)
+}
+
+// It has opened up no time that was closed before, except from `cause` on.
+pub spec fn Worker.stays_clear(self, earlier: Worker, cause: Int) -> Bool {
+  every time: Time {
+    if earlier.is_clear_before(time) and time <= cause { @is_clear_before(time) }
+  }
+}
+
+// Only its events have changed, and it has posted letters.
+spec fn Worker.has_only_worked(self, earlier: Worker) -> Bool {
+  identical(self, Worker { ..earlier, timeline: @timeline, outbox: @outbox })
+    and @outbox.holds_all_of(earlier.outbox)
+}
 
 // One worker for each share of the model's stations, with the jobs that start there.
 pub fn share_out(model: Model, count: Size) -> List<Worker> {
@@ -49,6 +69,8 @@ pub fn share_out(model: Model, count: Size) -> List<Worker> {
 // than `window` past the settled time. The earliest event of all is never held back for good, since
 // the rounds bring the settled time right up to it.
 pub fn Worker.run_next(edit self, model: Model, window: Time? = none) -> Bool {
+  claim @has_only_worked(old self) and @stays_clear(old self, end_of_time)
+
   if window is some(limit) and @timeline.next_time() - @settled > limit { return false }
   step = @timeline.run_next(model) else return false
   if step.caused is some(event) { _ = @send(Message { kind: :event, event }) }
@@ -57,6 +79,8 @@ pub fn Worker.run_next(edit self, model: Model, window: Time? = none) -> Bool {
 
 // Returns true if the message has to cross the network.
 fn Worker.send(edit self, message: Message) -> Bool {
+  claim @has_only_worked(old self) and @stays_clear(old self, message.event.time())
+
   owner = @layout.owner(message.event.arrival.station)
   if owner != @id {
     @outbox.post(owner, message)
@@ -77,12 +101,21 @@ pub fn Worker.due_letters(edit self, now: Tick, timeout: Tick) -> List<Letter> {
 
 // Even a repeat gets a receipt, since the first one may have been lost.
 pub fn Worker.receive_letter(edit self, letter: Letter) -> (Receipt, Effect) {
+  claim @stays_clear(old self, letter.message.event.time())
+
+  // A repeat changes no event.
+  claim if (old @inbox).has(letter.id.from, letter.id.number) {
+    identical(@timeline, old @timeline) and identical(@outbox, old @outbox)
+  }
+
   is_new = @inbox.accept(letter.id.from, letter.id.number)
   effect: Effect = if is_new { @obey(letter.message) } else { :repeat }
   (Receipt { letter: letter.id, round: @round }, effect)
 }
 
 fn Worker.obey(edit self, message: Message) -> Effect {
+  claim @has_only_worked(old self) and @stays_clear(old self, message.event.time())
+
   was_canceled = @timeline.awaits(message.event)
   undone = @timeline.receive(message)
   cancellations_sent = @cancel_effects_of(undone)
@@ -92,6 +125,13 @@ fn Worker.obey(edit self, message: Message) -> Effect {
 
 // Returns how many of the cancellations are for other workers.
 fn Worker.cancel_effects_of(edit self, undone: [Step]) -> Size {
+  claim @has_only_worked(old self)
+  claim every time: Time {
+    if (old self).is_clear_before(time) and every step in undone { step.event.time() >= time } {
+      @is_clear_before(time)
+    }
+  }
+
   var sent: Size = 0
   for step in undone {
     event = step.caused else continue
@@ -120,6 +160,11 @@ pub fn Worker.receive_poll(edit self, poll: Poll) -> (Report, List<Step>) {
 
 // A worker works out its report once for each round, and repeats it however often it's asked.
 fn Worker.report_in(edit self, round: Size) {
+  // A report is the earliest time that's open here: no later, and no earlier.
+  claim if round > old @round {
+    every time: Time { @is_clear_before(time) == (time <= @reported) }
+  }
+
   if round <= @round { return }
   @round = round
   @reported = min(@timeline.next_time(), @outbox.earliest_time())
