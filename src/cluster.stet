@@ -1,6 +1,8 @@
 // All the nodes together. Each method lets one node take one step, and returns the packets that it
 // sends. The caller plays the network, and may deliver those in any order, any number of times.
-import ./mail { Letter, Tick }
+part safety
+
+import ./mail { Letter, LetterId, Tick }
 import ./model { Model, Time }
 import ./rounds { Coordinator, Poll, Report }
 import ./timeline { Message, Step }
@@ -17,7 +19,33 @@ pub type News =
 
 pub data Delivery { reply: Packet?, news: News }
 
-pub type Cluster { pub readonly workers: List<Worker>, pub readonly coordinator: Coordinator }
+pub type Cluster {
+  pub readonly workers: List<Worker>,
+  pub readonly coordinator: Coordinator,
+  pub readonly sent: ProofOnly<SpecSet<Packet>> = proof_only(SpecSet<Packet>()),
+}
+  // The settled time never moves backward.
+  claim every method { @coordinator.settled >= old @coordinator.settled }
+  // No worker has an event left to run, or a message unconfirmed, from before the settled time.
+  claim every worker in @workers { worker.is_clear_before(@coordinator.settled) }
+  // No worker takes more to be settled than is.
+  claim every worker in @workers { worker.settled <= @coordinator.settled }
+  // These are why. They're defined in safety.stet.
+  claim are_in_step(@workers, @coordinator)
+  claim every packet: Packet {
+    if @sent.has(packet) { is_truthful(packet, @workers, @coordinator) }
+  }
+  claim reports_cover_all(@workers, @coordinator.round, @sent)
+
+// The settled time never passes an event or a cancellation that hasn't been delivered.
+pub proof fn undelivered_is_unsettled(cluster: Cluster, letter: Letter) {
+  require cluster.sent.has(:letter(letter)), not is_delivered(letter.id, cluster.workers)
+  claim letter.message.event.time() >= cluster.coordinator.settled
+}
+
+pub spec fn Cluster.has_sent(self, packets: [Packet]) -> Bool {
+  every packet in packets { @sent.has(packet) }
+}
 
 pub fn Cluster.new(model: Model, workers: Size) -> Cluster {
   require workers >= 1
@@ -27,18 +55,40 @@ pub fn Cluster.new(model: Model, workers: Size) -> Cluster {
 
 // Returns false if the worker has no event that it may run.
 pub fn Cluster.run_next(edit self, worker: Size, model: Model, window: Time? = none) -> Bool {
+  claim identical(@sent, old @sent)
+
   @workers[worker].run_next(model, window)
 }
 
 pub fn Cluster.due_letters(edit self, worker: Size, now: Tick, timeout: Tick) -> List<Packet> {
-  @workers[worker].due_letters(now, timeout).map(letter => Packet.letter(letter))
+  claim @has_sent(result) and @sent.has_all(old @sent)
+
+  spec (before, sent_before) = (@workers, @sent)
+  packets = @workers[worker].due_letters(now, timeout).map(letter => Packet.letter(letter))
+  @sent = proof_only(@sent.union(SpecSet.of(packets)))
+  spec round = @coordinator.round
+  prove every receipt: Receipt {
+    @sent.has(:receipt(receipt)) == sent_before.has(:receipt(receipt))
+  }
+
+  proof pins_hold(before, @workers, round, sent_before, @sent)
+  packets
 }
 
 pub fn Cluster.poll(edit self) -> List<Packet> {
-  @coordinator.poll().map(poll => Packet.poll(poll))
+  claim @has_sent(result) and @sent.has_all(old @sent)
+
+  packets = @coordinator.poll().map(poll => Packet.poll(poll))
+  @sent = proof_only(@sent.union(SpecSet.of(packets)))
+  packets
 }
 
 pub fn Cluster.deliver(edit self, packet: Packet) -> Delivery {
+  // This is all that's asked of the network: it doesn't make packets up.
+  proved require @sent.has(packet)
+  claim @sent.has_all(old @sent)
+  claim if result.reply is some(reply) { @sent.has(reply) }
+
   match packet {
     :letter(letter) => @deliver_letter(letter)
     :receipt(receipt) => @deliver_receipt(receipt)
@@ -48,21 +98,46 @@ pub fn Cluster.deliver(edit self, packet: Packet) -> Delivery {
 }
 
 fn Cluster.deliver_letter(edit self, letter: Letter) -> Delivery {
+  proved require @sent.has(:letter(letter))
+
+  spec (before, sent_before) = (@workers, @sent)
   (receipt, effect) = @workers[letter.id.to].receive_letter(letter)
+  @sent = proof_only(@sent.with_key(:receipt(receipt)))
+  spec round = @coordinator.round
+  proof pins_hold(before, @workers, round, sent_before, @sent)
+  prove if not is_delivered(letter.id, before) and receipt.round == round {
+    is_pinned(letter.id, @workers, round, @sent)
+  }
+
+  prove every time: Time {
+    if may_settle(time, @workers, round, @sent)
+        and not is_delivered(letter.id, before)
+        and receipt.round == round {
+      letter.message.event.time() >= time
+    }
+  }
+
   Delivery { reply: :receipt(receipt), news: :received(letter.id.to, letter.message, effect) }
 }
 
 fn Cluster.deliver_receipt(edit self, receipt: Receipt) -> Delivery {
+  proved require @sent.has(:receipt(receipt))
+
   @workers[receipt.letter.from].receive_receipt(receipt)
   Delivery { reply: none, news: :nothing }
 }
 
 fn Cluster.deliver_poll(edit self, poll: Poll) -> Delivery {
+  proved require @sent.has(:poll(poll))
+
   (report, steps) = @workers[poll.to].receive_poll(poll)
+  @sent = proof_only(@sent.with_key(:report(report)))
   Delivery { reply: :report(report), news: :released(poll.to, @workers[poll.to].settled, steps) }
 }
 
 fn Cluster.deliver_report(edit self, report: Report) -> Delivery {
+  proved require @sent.has(:report(report))
+
   if not @coordinator.receive_report(report) { return Delivery { reply: none, news: :nothing } }
   Delivery { reply: none, news: :round_over(@coordinator.round, @coordinator.settled) }
 }

@@ -13,13 +13,15 @@ pub data Letter { id: LetterId, message: Message }
 data Retry { due: Tick, id: LetterId }
 
 pub type Outbox {
-  from: Size,
+  pub readonly from: Size,
   posted_to: Map<Size, Size> = Map(),
   pub readonly unconfirmed: Map<LetterId, Message> = Map(),
   unsent: List<LetterId> = [],
   retries: Deque<Retry> = Deque(),
 }
-  claim every id, _ in @unconfirmed { id.number < (@posted_to.get(id.to) else 0) }
+  claim every id, _ in @unconfirmed {
+    id.from == @from and id.number < (@posted_to.get(id.to) else 0)
+  }
 
 pub spec fn Outbox.holds(self, letter: Letter) -> Bool {
   @unconfirmed.get(letter.id) == letter.message

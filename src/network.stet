@@ -30,6 +30,11 @@ pub type Network {
   pub readonly traffic: Traffic = Traffic {},
 }
 
+// Every packet in flight is one of these.
+pub spec fn Network.carries_only(self, packets: SpecSet<Packet>) -> Bool {
+  every flight in @flights.items() { packets.has(flight.packet) }
+}
+
 pub fn Network.new(faults: Faults, workers: Size, dice: random.Rng) -> Network {
   Network { faults, workers, dice }
 }

@@ -25,6 +25,17 @@ pub fn Coordinator.is_round_over(self) -> Bool { not @has_answered.has(false) }
 
 // Begins a round if the last one is over, and asks each worker that hasn't answered.
 pub fn Coordinator.poll(edit self) -> List<Poll> {
+  claim every poll in result { poll.round == @round and poll.settled == @settled }
+  claim if (old self).is_round_over() {
+    @round == old @round + 1
+      and @earliest == end_of_time
+      and @settled == old @settled
+      and @has_answered.size == old @has_answered.size
+      and not @has_answered.has(true)
+  } else {
+    identical(self, old self)
+  }
+
   if @is_round_over() {
     @round += 1
     @earliest = end_of_time

@@ -44,6 +44,7 @@ type Simulation {
   history: History = History {},
   totals: Totals = Totals {},
 }
+  claim @network.carries_only(@cluster.sent)
 
 // Merges the workers' released visits into one history. It stands outside the network, like someone
 // who reads each worker's log, and no node hears from it.

@@ -30,6 +30,7 @@ pub type Worker {
   pub readonly reported: Time = 0,  // What it reported then.
   pub readonly settled: Time = 0,   // The latest settled time that it has heard of.
 }
+  claim @outbox.from == @id
   // The settled time that a worker knows never moves backward.
   claim every method { @settled >= old @settled }
 
@@ -53,6 +54,11 @@ spec fn Worker.has_only_worked(self, earlier: Worker) -> Bool {
 
 // One worker for each share of the model's stations, with the jobs that start there.
 pub fn share_out(model: Model, count: Size) -> List<Worker> {
+  claim result.size == count
+  claim every id, worker in result {
+    worker.id == id and worker.round == 0 and worker.reported == 0 and worker.settled == 0
+  }
+
   layout = Layout { stations: model.stations.size, workers: count }
   var shares = List.filled(count, List<Arrival>())
   for arrival in model.first_arrivals() { shares[layout.owner(arrival.station)].push(arrival) }
@@ -96,12 +102,17 @@ fn Worker.send(edit self, message: Message) -> Bool {
 }
 
 pub fn Worker.due_letters(edit self, now: Tick, timeout: Tick) -> List<Letter> {
+  claim every letter in result { @outbox.holds(letter) and letter.id.from == @id }
+  claim identical(self, Worker { ..old self, outbox: @outbox })
+  claim identical(@outbox.unconfirmed, old @outbox.unconfirmed)
+
   @outbox.due_letters(now, timeout)
 }
 
 // Even a repeat gets a receipt, since the first one may have been lost.
 pub fn Worker.receive_letter(edit self, letter: Letter) -> (Receipt, Effect) {
   claim @stays_clear(old self, letter.message.event.time())
+  claim @outbox.holds_all_of(old @outbox)
 
   // A repeat changes no event.
   claim if (old @inbox).has(letter.id.from, letter.id.number) {

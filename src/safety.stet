@@ -1,0 +1,104 @@
+// Why the settled time is safe: what stays true of a cluster, whatever the network does.
+part of cluster
+
+// No worker is ahead of the coordinator, and the coordinator has counted each answer that it has.
+spec fn are_in_step(workers: [Worker], coordinator: Coordinator) -> Bool {
+  coordinator.has_answered.size == workers.size
+    and coordinator.earliest >= coordinator.settled
+    and every id, worker in workers {
+      worker.id == id
+        and worker.round <= coordinator.round
+        and (worker.round < coordinator.round or worker.reported >= coordinator.settled)
+        and (not coordinator.has_answered[id]
+          or (worker.round == coordinator.round and coordinator.earliest <= worker.reported))
+    }
+}
+
+// What a packet says stays true from when it's sent, so it can't mislead however late it comes.
+spec fn is_truthful(packet: Packet, workers: [Worker], coordinator: Coordinator) -> Bool {
+  match packet {
+    :letter(letter) => is_delivered(letter.id, workers)
+      or (letter.id.from < workers.size and workers[letter.id.from].outbox.holds(letter))
+    :receipt(receipt) =>
+      is_delivered(receipt.letter, workers) and receipt.round <= coordinator.round
+    :poll(poll) => poll.round <= coordinator.round and poll.settled <= coordinator.settled
+    :report(report) => report.from < workers.size
+      and report.round <= workers[report.from].round
+      and (report.round < workers[report.from].round
+        or report.earliest == workers[report.from].reported)
+  }
+}
+
+spec fn is_delivered(id: LetterId, workers: [Worker]) -> Bool {
+  id.to < workers.size and workers[id.to].inbox.has(id.from, id.number)
+}
+
+// The sender can't stop counting this letter before it reports in this round, because every receipt
+// for it, now or later, is from this round.
+spec fn is_pinned(id: LetterId, workers: [Worker], round: Int, sent: SpecSet<Packet>) -> Bool {
+  id.to < workers.size and workers[id.to].round == round and every earlier: Size {
+    if earlier < round {
+      not sent.has(:receipt(Receipt { letter: id, round: earlier }))
+    }
+  }
+}
+
+// Nothing yet forces this worker's report in this round to be earlier than this time.
+spec fn allows(
+  worker: Worker,
+  time: Int,
+  workers: [Worker],
+  round: Int,
+  sent: SpecSet<Packet>,
+) -> Bool {
+  if worker.round == round { return worker.reported >= time }
+  every id, message in worker.outbox.unconfirmed {
+    if is_pinned(id, workers, round, sent) { message.event.time() >= time }
+  }
+}
+
+spec fn may_settle(time: Int, workers: [Worker], round: Int, sent: SpecSet<Packet>) -> Bool {
+  every worker in workers { allows(worker, time, workers, round, sent) }
+}
+
+// A worker that has reported carries on, and may be rolled back. But it never has anything open
+// from before a time that this round could still settle.
+spec fn reports_cover_all(workers: [Worker], round: Int, sent: SpecSet<Packet>) -> Bool {
+  every time: Time {
+    if may_settle(time, workers, round, sent) {
+      every worker in workers {
+        if worker.round == round { worker.is_clear_before(time) }
+      }
+    }
+  }
+}
+
+// A step in which nobody reports and no letter is confirmed can't let a round settle a later time.
+proof fn pins_hold(
+  before: [Worker],
+  after: [Worker],
+  round: Int,
+  sent_before: SpecSet<Packet>,
+  sent_after: SpecSet<Packet>,
+) {
+  require after.size == before.size
+  require every id, worker in after {
+    worker.round == before[id].round
+      and worker.reported == before[id].reported
+      and worker.outbox.holds_all_of(before[id].outbox)
+  }
+
+  require every receipt: Receipt {
+    if sent_after.has(:receipt(receipt)) and not sent_before.has(:receipt(receipt)) {
+      after.get(receipt.letter.to)?.round == receipt.round
+    }
+  }
+
+  claim every time: Time {
+    if may_settle(time, after, round, sent_after) { may_settle(time, before, round, sent_before) }
+  }
+
+  prove every id: LetterId {
+    if is_pinned(id, before, round, sent_before) { is_pinned(id, after, round, sent_after) }
+  }
+}
