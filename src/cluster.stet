@@ -28,6 +28,12 @@ pub type Cluster {
   claim every method { @coordinator.settled >= old @coordinator.settled }
   // No worker has an event left to run, or a message unconfirmed, from before the settled time.
   claim every worker in @workers { worker.is_clear_before(@coordinator.settled) }
+  // Nothing from before the settled time is ever undone.
+  claim every method {
+    @workers.size == old @workers.size and every id, worker in @workers {
+      worker.timeline.keeps_past((old @workers)[id].timeline, old @coordinator.settled)
+    }
+  }
   // No worker takes more to be settled than is.
   claim every worker in @workers { worker.settled <= @coordinator.settled }
   // These are why. They're defined in safety.stet.

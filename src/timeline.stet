@@ -68,6 +68,13 @@ spec fn free_after(steps: [Step], station: Int) -> Int {
   free_after(steps[..steps.size - 1], station)
 }
 
+// No step from before this time has been undone since `earlier`.
+pub spec fn Timeline.keeps_past(self, earlier: Timeline, time: Int) -> Bool {
+  every at, step in earlier.history {
+    if step.event.time() < time { @history.get(at) == step }
+  }
+}
+
 pub spec fn Timeline.has(self, event: Event) -> Bool {
   @pending.has(event) or any step in @done { step.event == event }
 }
@@ -111,7 +118,7 @@ pub fn Timeline.awaits(self, event: Event) -> Bool { @canceled_early.has(event) 
 
 // Runs the earliest event, if there is one. It's for the caller to send the event that it causes.
 pub fn Timeline.run_next(edit self, model: Model) -> Step? {
-  claim @next_time() >= (old self).next_time()
+  claim @next_time() >= (old self).next_time() and @keeps_past(old self, end_of_time)
   claim if result is some(step) { step.event.time() == (old self).next_time() }
   claim if result is some(step) { step.visit == model.visit(step.saved, step.event.arrival) }
 
@@ -150,6 +157,7 @@ pub fn Timeline.receive(edit self, message: Message) -> List<Step> {
   // Nothing from before the message's time is undone, and all that's undone is returned.
   claim old @done == @done + result.reversed()
   claim every step in result { step.event.time() >= message.event.time() }
+  claim @keeps_past(old self, message.event.time())
   claim @next_time() >= min((old self).next_time(), message.event.time())
 
   match message.kind {
@@ -183,6 +191,7 @@ fn Timeline.cancel(edit self, event: Event) -> List<Step> {
 // Undoes every step from this event on, and leaves their events to be run again.
 fn Timeline.rewind_to(edit self, event: Event) -> List<Step> {
   claim old @done == @done + result.reversed()
+  claim old @history == @history + result.reversed()
   claim every step in result { step.event >= event }
   claim every step in @done { step.event < event }
   claim every other: Event { @has(other) == (old self).has(other) }

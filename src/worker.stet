@@ -39,10 +39,12 @@ pub spec fn Worker.is_clear_before(self, time: Int) -> Bool {
   @timeline.next_time() >= time and @outbox.is_clear_before(time)
 }
 
-// It has opened up no time that was closed before, except from `cause` on.
+// Before the time `cause`, it has neither undone a step nor opened up a time that was closed.
 pub spec fn Worker.stays_clear(self, earlier: Worker, cause: Int) -> Bool {
   every time: Time {
-    if earlier.is_clear_before(time) and time <= cause { @is_clear_before(time) }
+    if earlier.is_clear_before(time) and time <= cause {
+      @is_clear_before(time) and @timeline.keeps_past(earlier.timeline, time)
+    }
   }
 }
 
@@ -139,7 +141,7 @@ fn Worker.cancel_effects_of(edit self, undone: [Step]) -> Size {
   claim @has_only_worked(old self)
   claim every time: Time {
     if (old self).is_clear_before(time) and every step in undone { step.event.time() >= time } {
-      @is_clear_before(time)
+      @is_clear_before(time) and @timeline.keeps_past(old @timeline, time)
     }
   }
 
@@ -163,6 +165,11 @@ pub fn Worker.receive_receipt(edit self, receipt: Receipt) {
 // Returns the answer, and the steps that the poll's news has settled, whose states are now
 // released.
 pub fn Worker.receive_poll(edit self, poll: Poll) -> (Report, List<Step>) {
+  // It releases all the states from before the settled time, and no others.
+  claim @settled >= poll.settled and old @timeline.done == result.1 + @timeline.done
+  claim every step in result.1 { step.event.time() < @settled }
+  claim every step in @timeline.done { step.event.time() >= @settled }
+
   @report_in(poll.round)
   @settled = max(@settled, poll.settled)  // An old poll may come after a newer one.
   released = @timeline.release_before(@settled)
