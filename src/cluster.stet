@@ -22,6 +22,7 @@ pub data Delivery { reply: Packet?, news: News }
 pub type Cluster {
   pub readonly workers: List<Worker>,
   pub readonly coordinator: Coordinator,
+  // Every packet that any node has ever sent.
   pub readonly sent: ProofOnly<SpecSet<Packet>> = proof_only(SpecSet<Packet>()),
 }
   // The settled time never moves backward.
@@ -36,7 +37,7 @@ pub type Cluster {
   }
   // No worker takes more to be settled than is.
   claim every worker in @workers { worker.settled <= @coordinator.settled }
-  // These are why. They're defined in safety.stet.
+  // The claims above follow from these three, which are defined in safety.stet.
   claim are_in_step(@workers, @coordinator)
   claim every packet: Packet {
     if @sent.has(packet) { is_truthful(packet, @workers, @coordinator) }
@@ -72,12 +73,7 @@ pub fn Cluster.due_letters(edit self, worker: Size, now: Tick, timeout: Tick) ->
   spec (before, sent_before) = (@workers, @sent)
   packets = @workers[worker].due_letters(now, timeout).map(letter => Packet.letter(letter))
   @sent = proof_only(@sent.union(SpecSet.of(packets)))
-  spec round = @coordinator.round
-  prove every receipt: Receipt {
-    @sent.has(:receipt(receipt)) == sent_before.has(:receipt(receipt))
-  }
-
-  proof pins_hold(before, @workers, round, sent_before, @sent)
+  proof pins_hold(before, @workers, @coordinator.round, sent_before, @sent)
   packets
 }
 
@@ -111,6 +107,8 @@ fn Cluster.deliver_letter(edit self, letter: Letter) -> Delivery {
   @sent = proof_only(@sent.with_key(:receipt(receipt)))
   spec round = @coordinator.round
   proof pins_hold(before, @workers, round, sent_before, @sent)
+
+  // If the receiver has already reported, the sender's report covers this letter.
   prove if not is_delivered(letter.id, before) and receipt.round == round {
     is_pinned(letter.id, @workers, round, @sent)
   }

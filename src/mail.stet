@@ -113,8 +113,6 @@ pub fn Inbox.accept(edit self, from: Size, number: Size) -> Bool {
   spec accepted = self
   var missing = @first_missing.get(from) else 0
   while @out_of_turn.has((from, missing)) {
-    invariant identical(@first_missing, accepted.first_missing)
-    invariant missing >= (@first_missing.get(from) else 0)
     invariant every sender: Size {
       every other: Size {
         accepted.has(sender, other) == (@has(sender, other) or (sender == from and other < missing))

@@ -6,9 +6,9 @@ import ./rounds { Poll, Report }
 import ./timeline { Message, Step, Timeline, end_of_time }
 
 // Each worker has a run of neighboring stations. If there are too few, some workers have none.
-pub data Layout { stations: Size, workers: Size }
+data Layout { stations: Size, workers: Size }
 
-pub fn Layout.owner(self, station: Size) -> Size { station * @workers / @stations }
+fn Layout.owner(self, station: Size) -> Size { station * @workers / @stations }
 
 // Confirms that a letter has been delivered, and says which round its receiver last reported in.
 pub data Receipt { letter: LetterId, round: Size }
