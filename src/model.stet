@@ -8,7 +8,9 @@ pub type Time = Int where it >= 0
 
 // With numbers this small, memory runs out before a queue is long enough to overflow a Time.
 const max_number = 1_000_000_000
+const max_until = 1_000_000_000_000_000_000
 
+type Until = Int where 0 <= it <= max_until
 type JobCount = Int where 0 <= it <= max_number
 type ServiceTime = Int where 1 <= it <= max_number
 
@@ -22,7 +24,7 @@ fn is_name(text: Str) -> Bool {
 }
 
 data StationEntry { name: Name, service: Service, jobs: JobCount = 0, next: List<Name> = [] }
-data ModelFile is Json { until: Time, seed: Int = 1, stations: List<StationEntry> }
+data ModelFile is Json { until: Until, seed: Int = 1, stations: List<StationEntry> }
 
 pub data Station {
   name: Text,

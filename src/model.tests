@@ -56,4 +56,5 @@ test "a faulty model is refused, with the reason" {
   expect refusal(`"min": 1`, `"min": 5`).contains("has a min above its max")
   expect refusal(`"jobs": 2`, `"job": 2`).contains("job isn't allowed here")
   expect refusal("10", "-1").contains("until")
+  expect refusal("10", "1000000000000000001").contains("until")
 }

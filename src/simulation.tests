@@ -1,5 +1,5 @@
 import ./network { Percent }
-import ./samples { Sample, plain_history, workshop }
+import ./samples { Sample, parse, plain_history, workshop }
 
 // Checks the rules from just what a run tells.
 fn check(model: Model, setup: Setup) -> Totals {
@@ -76,4 +76,20 @@ test "a run ends at the extremes too" {
 test "several workers do roll back, and one alone never does" {
   expect check(workshop(), usual).rollbacks > 0
   expect check(workshop(), Setup { ..usual, workers: 1 }).rollbacks == 0
+}
+
+test "the largest numbers that a model may have don't overflow" {
+  seed = each(Int.min_value(), Int.max_value())
+  model = parse("""
+    \{"until": 1000000000000000000, "seed": {seed}, "stations": [
+      \{"name": "a", "jobs": 20, "service": \{"min": 1000000000, "max": 1000000000}, "next": ["b"]},
+      \{"name": "b", "service": \{"min": 1000000000, "max": 1000000000}}]}
+    """)
+
+  var last_leaves = 0
+  _ = run(model, Setup { ..usual, seed, window: Int.max_value() }, (_, happening) => {
+    if happening is :event(visit) { last_leaves = visit.leaves }
+  })
+
+  expect last_leaves == 21_000_000_000
 }
