@@ -17,3 +17,23 @@
    the settled time.
 5. A cancellation removes exactly its own event, even if it arrives first.
 6. As long as some packets get through, the run ends, with every saved state released.
+
+## Other rules that a user would notice
+- Jobs are numbered from 0 in the order of their stations. Of arrivals at the same time, the lower
+  job goes first.
+- A job that arrives before `until` is in the history even if it leaves later.
+- A service time is 1 to 10^9, a station starts with at most 10^9 jobs, and `until` is at most 10^18,
+  so that times can't overflow. A station's name is one ASCII word, and an unknown field is refused.
+- Each worker owns a run of neighboring stations, in the file's order. Spare workers stay idle, but
+  still answer every round.
+- A rollback rewinds the whole worker, and not just the one station. Its cancellations go out at once,
+  even for an event that it will send again unchanged.
+- A rollback's line counts only the cancellations that go to other workers.
+- "Settled up to time T" leaves T itself open. A worker hears of it in the next round's poll.
+- An event is printed once every worker has heard that it's settled.
+- An unconfirmed message is sent again after twice `--delay`, and an unanswered poll after `--period`.
+- With `--outage N`, each stretch of N ticks after the first has an even chance that one worker is cut
+  off. Packets that were already in flight still arrive.
+- `--loss 100` is refused, since the run could never end.
+- The same model and options always give the same output.
+- `--in-order` ignores the options about workers and the network.
