@@ -102,6 +102,10 @@ fn Timeline.state_of(self, station: Size) -> StationState {
 
 // The time of the next event to run.
 pub fn Timeline.next_time(self) -> Time {
+  claim every event: Event {
+    if @pending.has(event) { result <= event.time() }
+  }
+
   if @pending.first() is some(first) { first.key.time() } else { end_of_time }
 }
 
