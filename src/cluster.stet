@@ -127,7 +127,17 @@ fn Cluster.deliver_letter(edit self, letter: Letter) -> Delivery {
 fn Cluster.deliver_receipt(edit self, receipt: Receipt) -> Delivery {
   proved require @sent.has(:receipt(receipt))
 
+  spec (before, round) = (@workers, @coordinator.round)
   @workers[receipt.letter.from].receive_receipt(receipt)
+
+  // If the letter was pinned, its sender has now reported, and counted it.
+  prove if is_pinned(receipt.letter, before, round, @sent) { receipt.round == round }
+
+  // So the round can settle nothing that it couldn't before.
+  prove every time: Time {
+    if may_settle(time, @workers, round, @sent) { may_settle(time, before, round, @sent) }
+  }
+
   Delivery { reply: none, news: :nothing }
 }
 
