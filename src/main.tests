@@ -74,6 +74,15 @@ test "a run repeats exactly, and each option changes the run but not the history
   })
 }
 
+test "the model's own seed changes the history" with scenarios {
+  with_tool(() => {
+    reseeded = workshop_source.replace(`"seed": 1`, `"seed": 2`).utf8_lossy()
+    history = run_command("- --in-order", input: reseeded)
+    expect history.exit_code == 0 and history != run_command("workshop.json --in-order")
+    expect run_command("- --history", input: reseeded) == history
+  })
+}
+
 test "a model with nothing in it settles at once" with scenarios {
   with_tool(() => {
     expect run_command("- --history", input: `{"until": 5, "stations": []}`) == CommandResult {}

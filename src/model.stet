@@ -14,7 +14,7 @@ type Until = Int where 0 <= it <= max_until
 type JobCount = Int where 0 <= it <= max_number
 type ServiceTime = Int where 1 <= it <= max_number
 
-data Service { min: ServiceTime, max: ServiceTime } where min <= max, "has a min above its max"
+pub data Service { min: ServiceTime, max: ServiceTime } where min <= max, "has a min above its max"
 
 // A name is printed in the history, where it has to read as one word.
 type Name = Text where is_name(it), "must be one word of ASCII letters, digits, - or _"
@@ -91,11 +91,16 @@ pub fn Model.first_arrivals(self) -> List<Arrival> {
   arrivals
 }
 
+// A generator uses only the low 64 bits of its seed, so the model's seed and a station's position
+// have to share those. This is odd, so that no two seeds start a station alike, and large, so that
+// nearby seeds don't give one station the draws of another.
+const seed_spacing = 0x2545_F491_4F6C_DD1D
+
 // The service time and the next station of the job that a station serves after `served` others.
 // They depend on nothing else, so an arrival that's undone and run again draws the same ones.
 pub fn Model.draw(self, position: Size, served: Size) -> (ServiceTime, Size?) {
   station = @stations[position]
-  var dice = random.stream((i128(@seed) << 64) + position, served)
+  var dice = random.stream((i128(@seed) - 1) * seed_spacing + position, served)
   duration = dice.between(station.service.min, station.service.max)
   (duration, dice.choice(station.next))
 }

@@ -1,8 +1,25 @@
+import ./samples { Sample }
+
 const two_stations = `
   {"until": 10, "stations": [
     {"name": "saw", "jobs": 2, "service": {"min": 3, "max": 3}, "next": ["paint"]},
     {"name": "paint", "jobs": 1, "service": {"min": 1, "max": 4}}]}
   `
+
+test "a model is read just as it's written" (sample: Sample) {
+  model = sample.model()
+  expect model.until == sample.until and model.seed == sample.seed
+  expect model.stations.size == sample.stations.size
+  for position, written in sample.stations {
+    station = model.stations[position]
+    expect station.name == "s{position}" and station.jobs == written.jobs
+    expect station.service.min == 1 + written.shortest
+    expect station.service.max == 1 + written.shortest + written.spread
+    expect station.next == written.next.map(route => Size(Int(route) % sample.stations.size))
+  }
+}
+
+test "a model's seed is 1 unless it says otherwise" { expect Model.parse(two_stations).seed == 1 }
 
 test "jobs are numbered in the order of their stations" {
   expect Model.parse(two_stations).first_arrivals() == [
@@ -41,6 +58,45 @@ test "every service time and every route is drawn" {
 
   expect durations.keys().sorted() == [1, 2, 3, 4]
   expect routes.keys().sorted() == [0, 1]
+}
+
+// Two stations that differ only in name, and send twice as many jobs to the first as to the second.
+fn twins(seed: Int) -> Model {
+  rest = `"service": {"min": 1, "max": 4}, "next": ["a", "a", "b"]`
+  samples.parse("""
+    \{"until": 9, "seed": {seed}, "stations": [\{"name": "a", {rest}}, \{"name": "b", {rest}}]}
+    """)
+}
+
+test "no two seeds or stations share their draws, even a few jobs apart" {
+  var runs = Set<List<(ServiceTime, Size?)>>()
+  seeds = [Int.min_value(), -1, 0, 1, 2, 1 << 32, Int.max_value()]
+  for seed in seeds {
+    model = twins(seed)
+    for station in 0..2 {
+      for first in 0..3 {
+        runs.add(List.filled_by(20, at => model.draw(station, first + at)))
+      }
+    }
+  }
+
+  expect runs.size == seeds.size * 2 * 3
+}
+
+test "service times are even, routes are as likely as they're listed, and neither sways the other" {
+  model = twins(7)
+  var counts = Map<(Int, Size?), Int>()
+  for served in 0..12_000 {
+    (duration, next) = model.draw(0, served)
+    counts.increment((duration, next))
+  }
+
+  // Each range is about four standard deviations either way.
+  expect counts.size == 8
+  for duration in 1..=4 {
+    expect 1840 < counts[(duration, 0)] < 2160
+    expect 880 < counts[(duration, 1)] < 1120
+  }
 }
 
 fn refusal(part: Str, replacement: Str) -> Text {

@@ -1,4 +1,5 @@
 // Small generated models, and a slow, obvious way to run them.
+import random
 import ./model { Arrival, Model, Visit }
 
 type Few = Int where 0 <= it <= 3
@@ -7,9 +8,9 @@ type Routes = List<u8> where it.size <= 3
 type StationSamples = List<StationSample> where it.size <= 6
 
 // Service times are short, so that many arrivals tie.
-data StationSample { jobs: Few, shortest: Few, spread: Few, next: Routes }
+pub data StationSample { jobs: Few, shortest: Few, spread: Few, next: Routes }
 
-pub type Sample { until: Until, seed: Int, stations: StationSamples }
+pub data Sample { until: Until, seed: Int, stations: StationSamples }
 
 pub fn Sample.model(self) -> Model {
   var entries = List<Text>()
@@ -33,9 +34,18 @@ pub fn workshop() -> Model { parse(workshop_source) }
 
 pub const workshop_source: [u8] = embed "../examples/workshop.json"
 
-// Steps a clock one unit at a time, with a real queue at each station. It shares only the random
-// draws with the program. It carries on past the model's end until the queues are empty, to learn
-// when the last jobs leave.
+// This repeats `Model.draw` on purpose, so that a slip there doesn't change both sides of a test.
+fn plain_draw(model: Model, position: Size, served: Size) -> (Int, Size?) {
+  station = model.stations[position]
+  var dice = random.stream(position + 2_685_821_657_736_338_717 * (i128(model.seed) - 1), served)
+  duration = station.service.min + dice.below(station.service.max - station.service.min + 1)
+  if station.next.is_empty() { return (duration, none) }
+  (duration, station.next[dice.below(station.next.size)])
+}
+
+// Steps a clock one unit at a time, with a real queue at each station. It shares none of the
+// program's rules. It carries on past the model's end until the queues are empty, to learn when the
+// last jobs leave.
 pub fn plain_history(model: Model) -> List<Visit> {
   count = model.stations.size
   var queues = List.filled(count, List<Arrival>())
@@ -66,7 +76,7 @@ pub fn plain_history(model: Model) -> List<Visit> {
     arriving.clear()
     for station in 0..count {
       if queues[station].is_empty() or not serving[station].is_empty() { continue }
-      (duration, next) = model.draw(station, served[station])
+      (duration, next) = plain_draw(model, station, served[station])
       served[station] += 1
       visit = Visit {
         arrival: queues[station].remove(0),
