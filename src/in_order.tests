@@ -1,13 +1,13 @@
 import ./samples { Sample, plain_history, workshop }
 
-fn history(model: Model) -> List<Visit> {
-  var visits = List<Visit>()
-  run(model, visit => visits.push(visit))
+fn history_of(model: Model) -> List<Visit> {
+  var run = Run.new(model), visits = List<Visit>()
+  while run.next() is some(visit) { visits.push(visit) }
   visits
 }
 
 test "the history is that of real queues and a clock" (sample: Sample) {
-  expect history(sample.model()) == plain_history(sample.model())
+  expect history_of(sample.model()) == plain_history(sample.model())
 }
 
-expect history(workshop()) == plain_history(workshop())
+expect history_of(workshop()) == plain_history(workshop())

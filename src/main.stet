@@ -1,9 +1,10 @@
 import cli
 import io
 import system
+import ./history { is_history }
 import ./in_order
 import ./lines
-import ./model { Model, Time }
+import ./model { Model, Time, Visit }
 import ./network { Faults, Loss, Percent, Ticks }
 import ./simulation { Setup, Speed, WorkerCount }
 
@@ -35,6 +36,25 @@ fn read_model(file: cli.FileOrDash) -> Model {
   Model.parse(io.reader_or_stdin(file.path()).read_all())
 }
 
+// All that's been printed is one line for each of these visits, in their order.
+spec fn has_printed(model: Model, visits: [Visit]) -> Bool {
+  Console.print.calls.size == visits.size
+    and every at, visit in visits { Console.print.calls[at].args.t == lines.event(model, visit) }
+}
+
+fn print_in_order(model: Model) -> ProofOnly<List<Visit>> {
+  claim is_history(model, result, model.until) and has_printed(model, result)
+
+  var run = in_order.Run.new(model)
+  while run.next() is some(visit) {
+    invariant identical(run.model, model) and has_printed(model, run.visits)
+
+    Console.print(lines.event(model, visit))
+  }
+
+  run.visits
+}
+
 fn simulate_and_print(model: Model, setup: Setup, only_history: Bool) {
   totals = simulation.run(model, setup, (tick, happening) => {
     if not only_history or happening is :event(_) {
@@ -53,7 +73,7 @@ fn main() -> u8 {
   }
 
   if options.in_order {
-    in_order.run(model, visit => Console.print(lines.event(model, visit)))
+    _ = print_in_order(model)
   } else {
     simulate_and_print(model, options.setup(), only_history: options.history)
   }

@@ -78,12 +78,71 @@ pub data StationState { free_at: Time = 0, served: Size = 0 }
 // What came of an arrival: an entry in the history.
 pub data Visit { arrival: Arrival, starts: Time, leaves: Time, next: Size? }
 
-// The arrivals at time 0. Jobs are numbered in the order of their stations.
+// Whether this is one of the arrivals at time 0. Jobs are numbered in the order of their stations.
+pub spec fn Model.begins_with(self, arrival: Arrival) -> Bool {
+  opaque
+
+  claim if result { arrival.time == 0 }
+
+  arrival.time == 0
+    and @until > 0
+    and arrival.station < @stations.size
+    and 0 <= arrival.job - @jobs_before(arrival.station) < @stations[arrival.station].jobs
+}
+
+spec fn Model.jobs_before(self, position: Int) -> Int {
+  require 0 <= position <= @stations.size
+
+  @stations[..position].sum(station => station.jobs)
+}
+
+// Whether a station makes this visit, when it has served so many jobs and is free from that time.
+pub spec fn Model.serves(self, visit: Visit, served: Int, free_at: Int) -> Bool {
+  opaque
+
+  claim if result { visit.leaves > visit.arrival.time }
+
+  visit.starts == max(visit.arrival.time, free_at)
+    and visit.leaves > visit.starts
+    and Size.of(served) is some(count)
+    and visit.leaves == visit.starts + @draw(visit.arrival.station, count).0
+    and visit.next == @draw(visit.arrival.station, count).1
+}
+
+// Whether the job of this visit goes on to this arrival.
+pub spec fn Model.leads_to(self, visit: Visit, arrival: Arrival) -> Bool {
+  arrival.job == visit.arrival.job
+    and visit.next == arrival.station
+    and arrival.time == visit.leaves
+    and arrival.time < @until
+}
+
+pub proof fn job_begins_once(model: Model, a: Arrival, b: Arrival) {
+  require model.begins_with(a), model.begins_with(b), a.job == b.job
+  claim a == b
+}
+
+// The arrivals at time 0.
 pub fn Model.first_arrivals(self) -> List<Arrival> {
+  claim every job, arrival in result { arrival.job == job and @begins_with(arrival) }
+  claim every arrival: Arrival {
+    if @begins_with(arrival) { result.get(arrival.job) == arrival }
+  }
+
   var arrivals = List<Arrival>()
   if @until == 0 { return arrivals }
   for position, station in @stations {
-    for _ in 0..station.jobs {
+    invariant arrivals.size == @jobs_before(position)
+    invariant every job, arrival in arrivals { arrival.job == job and @begins_with(arrival) }
+    invariant every arrival: Arrival {
+      if @begins_with(arrival) and arrival.station < position {
+        arrivals.get(arrival.job) == arrival
+      }
+    }
+
+    for count in 0..station.jobs {
+      invariant arrivals.size == @jobs_before(position) + count
+
       arrivals.push(Arrival { time: 0, job: arrivals.size, station: position })
     }
   }
@@ -99,6 +158,14 @@ const seed_spacing = 0x2545_F491_4F6C_DD1D
 // The service time and the next station of the job that a station serves after `served` others.
 // They depend on nothing else, so an arrival that's undone and run again draws the same ones.
 pub fn Model.draw(self, position: Size, served: Size) -> (ServiceTime, Size?) {
+  claim position < @stations.size
+  claim @stations[position].service.min <= result.0 <= @stations[position].service.max
+  claim if result.1 is some(next) {
+    @stations[position].next.has(next)
+  } else {
+    @stations[position].next.is_empty()
+  }
+
   station = @stations[position]
   var dice = random.stream((i128(@seed) - 1) * seed_spacing + position, served)
   duration = dice.between(station.service.min, station.service.max)
@@ -111,6 +178,7 @@ pub fn Model.visit(self, state: StationState, arrival: Arrival) -> Visit {
   claim result.arrival == arrival
   claim result.starts >= arrival.time and result.starts >= state.free_at
   claim result.leaves > result.starts
+  claim @serves(result, state.served, state.free_at)
 
   (duration, next) = @draw(arrival.station, state.served)
   starts = max(arrival.time, state.free_at)
@@ -123,6 +191,8 @@ pub fn StationState.after(self, visit: Visit) -> StationState {
 
 // The job's next arrival, unless it leaves the model or time runs out first.
 pub fn Model.next_arrival(self, visit: Visit) -> Arrival? {
+  claim every arrival: Arrival { (result == arrival) == @leads_to(visit, arrival) }
+
   if visit.leaves >= @until { return none }
   Arrival { time: visit.leaves, job: visit.arrival.job, station: try visit.next }
 }

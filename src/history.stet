@@ -1,0 +1,94 @@
+// What a model's history is, said without any workers or queue of events. A model has only one, so
+// any two runs that are proved to give it give the same.
+import ./model { Arrival, Model, Visit }
+
+// Whether these are all of the model's visits before a time, in order.
+pub spec fn is_history(model: Model, visits: [Visit], before: Int) -> Bool {
+  is_in_order(visits)
+    and (every visit in visits { visit.arrival.time < before })
+    and are_served_in_turn(model, visits)
+    // Every job comes that should, and no other.
+    and (every visit in visits { is_due(model, visits, visit.arrival) })
+    and every arrival: Arrival {
+      if is_due(model, visits, arrival) and arrival.time < before { has_arrival(visits, arrival) }
+    }
+}
+
+// No arrival comes twice, either.
+pub spec fn is_in_order(visits: [Visit]) -> Bool {
+  every j in 0..visits.size {
+    every i in 0..j { visits[i].arrival < visits[j].arrival }
+  }
+}
+
+// Each visit finds its station as the visits before it have left it.
+pub spec fn are_served_in_turn(model: Model, visits: [Visit]) -> Bool {
+  every at, visit in visits { is_served_after(model, visit, visits[..at]) }
+}
+
+pub spec fn is_served_after(model: Model, visit: Visit, earlier: [Visit]) -> Bool {
+  station = visit.arrival.station
+  model.serves(visit, served_by(earlier, station), free_after(earlier, station))
+}
+
+pub spec fn served_by(visits: [Visit], station: Int) -> Int {
+  visits.count(visit => visit.arrival.station == station)
+}
+
+pub spec fn free_after(visits: [Visit], station: Int) -> Int {
+  last = visits.last() else return 0
+  if last.arrival.station == station { return last.leaves }
+  free_after(visits[..visits.size - 1], station)
+}
+
+// The model begins with this arrival, or one of these visits leads to it.
+pub spec fn is_due(model: Model, visits: [Visit], arrival: Arrival) -> Bool {
+  model.begins_with(arrival) or any visit in visits { model.leads_to(visit, arrival) }
+}
+
+pub spec fn has_arrival(visits: [Visit], arrival: Arrival) -> Bool {
+  any visit in visits { visit.arrival == arrival }
+}
+
+// A model has only one history.
+pub proof fn histories_agree(model: Model, a: [Visit], b: [Visit], before: Int) {
+  require is_history(model, a, before), is_history(model, b, before)
+  claim a == b
+
+  count = min(a.size, b.size)
+  starts_agree(model, a, b, before, count)
+  if count < a.size { next_is_matched(model, a, b, before, count) }
+  if count < b.size { next_is_matched(model, b, a, before, count) }
+}
+
+proof fn starts_agree(model: Model, a: [Visit], b: [Visit], before: Int, count: Int) {
+  require is_history(model, a, before), is_history(model, b, before)
+  require 0 <= count <= min(a.size, b.size)
+  decreases count
+  claim a[..count] == b[..count]
+
+  if count == 0 { return }
+  at = count - 1
+  starts_agree(model, a, b, before, at)
+  next_is_matched(model, a, b, before, at)
+  next_is_matched(model, b, a, before, at)
+  prove a[at].arrival == b[at].arrival
+  prove is_served_after(model, a[at], a[..at]) and is_served_after(model, b[at], a[..at])
+  prove a[at] == b[at]
+}
+
+// Where two histories agree so far, the next arrival of one is due in the other too.
+proof fn next_is_matched(model: Model, a: [Visit], b: [Visit], before: Int, at: Int) {
+  require is_history(model, a, before), is_history(model, b, before)
+  require 0 <= at < a.size, at <= b.size, a[..at] == b[..at]
+  claim at < b.size and b[at].arrival <= a[at].arrival
+
+  prove every i in 0..at { a[i] == b[i] }
+  prove every i in 0..a.size { a[i].leaves > a[i].arrival.time }
+  prove every i in 0..a.size {
+    if model.leads_to(a[i], a[at].arrival) { i < at and model.leads_to(b[i], a[at].arrival) }
+  }
+
+  prove is_due(model, b, a[at].arrival)
+  prove has_arrival(b, a[at].arrival)
+}
