@@ -24,7 +24,11 @@ pub type Cluster {
   pub readonly coordinator: Coordinator,
   // Every packet that any node has ever sent.
   pub readonly sent: ProofOnly<SpecSet<Packet>> = proof_only(SpecSet<Packet>()),
+  pub readonly model: ProofOnly<Model>,
 }
+  // Every worker runs the same model, from first to last.
+  claim every worker in @workers { identical(worker.timeline.model, @model) }
+  claim every method { identical(@model, old @model) }
   // The settled time never moves backward.
   claim every method { @coordinator.settled >= old @coordinator.settled }
   // No worker has an event left to run, or a message unconfirmed, from before the settled time.
@@ -57,11 +61,16 @@ pub spec fn Cluster.has_sent(self, packets: [Packet]) -> Bool {
 pub fn Cluster.new(model: Model, workers: Size) -> Cluster {
   require workers >= 1
 
-  Cluster { workers: share_out(model, workers), coordinator: Coordinator.new(workers) }
+  Cluster {
+    workers: share_out(model, workers),
+    coordinator: Coordinator.new(workers),
+    model: proof_only(model),
+  }
 }
 
 // Returns false if the worker has no event that it may run.
 pub fn Cluster.run_next(edit self, worker: Size, model: Model, window: Time? = none) -> Bool {
+  proved require identical(model, @model)
   claim identical(@sent, old @sent)
 
   @workers[worker].run_next(model, window)

@@ -45,6 +45,7 @@ type Simulation {
   totals: Totals = Totals {},
 }
   claim @network.carries_only(@cluster.sent)
+  claim every method { identical(@cluster.model, old @cluster.model) }
 
 // Merges the workers' released visits into one history. It stands outside the network, like someone
 // who reads each worker's log, and no node hears from it.
@@ -77,6 +78,8 @@ pub fn run(model: Model, setup: Setup, tell: fn(Tick, Happening)) -> Totals {
 }
 
 fn Simulation.tick(edit self, model: Model) -> List<Happening> {
+  proved require identical(model, @cluster.model)
+
   var happenings = List<Happening>()
   @network.tick()
   while @network.next_landed() is some(packet) {
@@ -99,6 +102,8 @@ fn Simulation.tick(edit self, model: Model) -> List<Happening> {
 }
 
 fn Simulation.work(edit self, worker: Size, model: Model) {
+  proved require identical(model, @cluster.model)
+
   for _ in 0..@dice.between(0, @setup.speed) {
     if not @cluster.run_next(worker, model, @setup.window) { break }
     @totals.events_run += 1

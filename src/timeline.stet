@@ -22,7 +22,15 @@ pub type Step {
   pub readonly visit: Visit,
   pub readonly caused: Event?,
 }
+  claim @visit.arrival == @event.arrival
   claim if @caused is some(effect) { effect.time() > @event.time() }
+
+// The visit is the model's, and the event that it caused is the job's next arrival, if it has one.
+pub spec fn Step.follows(self, model: Model) -> Bool {
+  model.serves(@visit, @saved.served, @saved.free_at) and every arrival: Arrival {
+    model.leads_to(@visit, arrival) == (@caused is some(effect) and effect.arrival == arrival)
+  }
+}
 
 pub type Timeline {
   origin: Size,
@@ -32,9 +40,12 @@ pub type Timeline {
   pending: SortedMap<Event, ()> = SortedMap.new(),
   canceled_early: Set<Event> = Set(),
   // Every step that hasn't been undone, including those that have been released.
-  history: ProofOnly<List<Step>> = proof_only([]),
+  pub readonly history: ProofOnly<List<Step>> = proof_only([]),
+  pub readonly model: ProofOnly<Model>,
 }
   claim @pending.is_valid()
+  claim every step in @history { step.follows(@model) }
+  claim every method { identical(@model, old @model) }
   // Events have been run in order, and none has been skipped.
   claim every j in 0..@done.size {
     every i in 0..j { @done[i].event < @done[j].event }
@@ -80,8 +91,10 @@ pub spec fn Timeline.has(self, event: Event) -> Bool {
 }
 
 // `origin` is the worker's number, and `arrivals` are the first ones at its stations.
-pub fn Timeline.new(origin: Size, arrivals: [Arrival]) -> Timeline {
-  var timeline = Timeline { origin }
+pub fn Timeline.new(model: Model, origin: Size, arrivals: [Arrival]) -> Timeline {
+  claim identical(result.model, model)
+
+  var timeline = Timeline { origin, model: proof_only(model) }
   for arrival in arrivals {
     event = timeline.new_event(arrival)
     _ = timeline.pending.put(event, ())
@@ -122,6 +135,16 @@ pub fn Timeline.awaits(self, event: Event) -> Bool { @canceled_early.has(event) 
 
 // Runs the earliest event, if there is one. It's for the caller to send the event that it causes.
 pub fn Timeline.run_next(edit self, model: Model) -> Step? {
+  proved require identical(model, @model)
+
+  // The event moves to the history, and no other is lost.
+  claim if result is some(step) {
+    @history == old @history + [step]
+  } else {
+    @history == old @history
+  }
+
+  claim every event: Event { @has(event) == (old self).has(event) }
   claim @next_time() >= (old self).next_time() and @keeps_past(old self, end_of_time)
   claim if result is some(step) { step.event.time() == (old self).next_time() }
   claim if result is some(step) { step.visit == model.visit(step.saved, step.event.arrival) }

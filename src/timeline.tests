@@ -17,7 +17,7 @@ fn Timeline.run_all(edit self) {
 }
 
 fn after_running(events: [Event]) -> Timeline {
-  var timeline = Timeline.new(0, [])
+  var timeline = Timeline.new(lathe(), 0, [])
   for event in events { _ = timeline.add(event) }
   timeline.run_all()
   timeline
@@ -77,7 +77,7 @@ type Small = Int where 0 <= it <= 2
 type Action = run | receive(kind: Kind, time: Small, job: Small, serial: Small)
 
 test "in any order, the events that weren't canceled end up run in order" (actions: List<Action>) {
-  var timeline = Timeline.new(0, []), received = List<Message>()
+  var timeline = Timeline.new(lathe(), 0, []), received = List<Message>()
   for action in actions {
     match action {
       :run => { _ = timeline.run_next(lathe()) }

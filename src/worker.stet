@@ -33,6 +33,7 @@ pub type Worker {
   claim @outbox.from == @id
   // The settled time that a worker knows never moves backward.
   claim every method { @settled >= old @settled }
+  claim every method { identical(@timeline.model, old @timeline.model) }
 
 // It has no event left to run from before this time, and no such message that's unconfirmed.
 pub spec fn Worker.is_clear_before(self, time: Int) -> Bool {
@@ -57,6 +58,7 @@ spec fn Worker.has_only_worked(self, earlier: Worker) -> Bool {
 // One worker for each share of the model's stations, with the jobs that start there.
 pub fn share_out(model: Model, count: Size) -> List<Worker> {
   claim result.size == count
+  claim every worker in result { identical(worker.timeline.model, model) }
   claim every id, worker in result {
     worker.id == id and worker.round == 0 and worker.reported == 0 and worker.settled == 0
   }
@@ -67,7 +69,7 @@ pub fn share_out(model: Model, count: Size) -> List<Worker> {
   List.filled_by(count, id => Worker {
     id,
     layout,
-    timeline: Timeline.new(id, shares[id]),
+    timeline: Timeline.new(model, id, shares[id]),
     outbox: Outbox.new(id),
     inbox: Inbox.new(),
   })
@@ -77,6 +79,7 @@ pub fn share_out(model: Model, count: Size) -> List<Worker> {
 // than `window` past the settled time. The earliest event of all is never held back for good, since
 // the rounds bring the settled time right up to it.
 pub fn Worker.run_next(edit self, model: Model, window: Time? = none) -> Bool {
+  proved require identical(model, @timeline.model)
   claim @has_only_worked(old self) and @stays_clear(old self, end_of_time)
 
   if window is some(limit) and @timeline.next_time() - @settled > limit { return false }
