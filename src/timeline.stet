@@ -15,6 +15,14 @@ pub fn Event.time(self) -> Time { @arrival.time }
 pub type Kind = event | cancellation
 pub data Message { kind: Kind, event: Event }
 
+pub spec fn Event.notice(self) -> Message { Message { kind: :event, event: self } }
+pub spec fn Event.cancellation(self) -> Message { Message { kind: :cancellation, event: self } }
+
+// Among these messages is this event, and not its cancellation.
+pub spec fn Event.stands_in(self, messages: SpecSet<Message>) -> Bool {
+  messages.has(@notice()) and not messages.has(@cancellation())
+}
+
 // An event that has been run, with all that's needed to undo it.
 pub type Step {
   pub readonly event: Event,
@@ -33,8 +41,8 @@ pub spec fn Step.follows(self, model: Model) -> Bool {
 }
 
 pub type Timeline {
-  origin: Size,
-  next_serial: Size = 0,  // A rollback leaves this alone, so no serial is used twice.
+  pub readonly origin: Size,
+  last_serial: Size = 0,  // A rollback leaves this alone, so no serial is used twice.
   states: Map<Size, StationState> = Map(),
   pub readonly done: List<Step> = [],
   pending: SortedMap<Event, ()> = SortedMap.new(),
@@ -42,10 +50,13 @@ pub type Timeline {
   // Every step that hasn't been undone, including those that have been released.
   pub readonly history: ProofOnly<List<Step>> = proof_only([]),
   pub readonly model: ProofOnly<Model>,
+  pub readonly first_arrivals: ProofOnly<List<Arrival>>,
+  // Every event that it has ever made, and every cancellation that a rollback has called for.
+  pub readonly issued: ProofOnly<SpecSet<Message>> = proof_only(SpecSet<Message>()),
 }
   claim @pending.is_valid()
   claim every step in @history { step.follows(@model) }
-  claim every method { identical(@model, old @model) }
+  claim every method { @has_same_start(old self) }
   // Events have been run in order, and none has been skipped.
   claim every j in 0..@done.size {
     every i in 0..j { @done[i].event < @done[j].event }
@@ -63,6 +74,64 @@ pub type Timeline {
   claim every at, step in @history {
     is_left_by(step.saved, @history[..at], step.event.arrival.station)
   }
+  // It has canceled just those of its events whose causes were undone.
+  claim every event: Event {
+    event.stands_in(@issued) == (@began_with(event) or is_caused_by(event, @history))
+  }
+  // Its serials only grow, so no two of its events share one.
+  claim every message: Message {
+    if @issued.has(message) {
+      message.event.origin == @origin
+        and message.event.serial <= @last_serial
+        and @issued.has(message.event.notice())
+    }
+  }
+  claim every a: Event {
+    every b: Event {
+      if @issued.has(a.notice()) and @issued.has(b.notice()) and a.serial == b.serial { a == b }
+    }
+  }
+  claim @first_arrivals.size <= @last_serial
+  claim every step in @history {
+    if step.caused is some(effect) { effect.serial > @first_arrivals.size }
+  }
+  claim have_own_effects(@history)
+
+pub spec fn Timeline.has_same_start(self, earlier: Timeline) -> Bool {
+  identical(@model, earlier.model)
+    and @origin == earlier.origin
+    and @first_arrivals == earlier.first_arrivals
+}
+
+pub spec fn Timeline.began_with(self, event: Event) -> Bool {
+  event.origin == @origin and @first_arrivals.get(event.serial - 1) == event.arrival
+}
+
+pub spec fn is_caused_by(event: Event, steps: [Step]) -> Bool {
+  any step in steps { step.caused == event }
+}
+
+// No two of these steps caused the same event.
+pub spec fn have_own_effects(steps: [Step]) -> Bool {
+  every j in 0..steps.size {
+    every i in 0..j {
+      steps[i].caused is none or steps[i].caused != steps[j].caused
+    }
+  }
+}
+
+// Since `earlier`, it has called for the cancellation of what these steps caused, and nothing else.
+pub spec fn Timeline.has_taken_back(self, earlier: Timeline, undone: [Step]) -> Bool {
+  have_own_effects(undone)
+    and (every step in undone {
+      if step.caused is some(effect) { effect.stands_in(earlier.issued) }
+    })
+    and every message: Message {
+      @issued.has(message)
+        == (earlier.issued.has(message)
+          or (message.kind is :cancellation and is_caused_by(message.event, undone)))
+    }
+}
 
 // Whether these steps, and no others, leave the station in this state.
 spec fn is_left_by(state: StationState, steps: [Step], station: Int) -> Bool {
@@ -92,20 +161,32 @@ pub spec fn Timeline.has(self, event: Event) -> Bool {
 
 // `origin` is the worker's number, and `arrivals` are the first ones at its stations.
 pub fn Timeline.new(model: Model, origin: Size, arrivals: [Arrival]) -> Timeline {
-  claim identical(result.model, model)
+  claim identical(result.model, model) and result.origin == origin
+  claim result.first_arrivals == arrivals and result.history.is_empty()
+  claim every message: Message {
+    result.issued.has(message) == (message.kind is :event and result.began_with(message.event))
+  }
 
-  var timeline = Timeline { origin, model: proof_only(model) }
-  for arrival in arrivals {
-    event = timeline.new_event(arrival)
+  var timeline = Timeline { origin, model: proof_only(model), first_arrivals: proof_only([]) }
+  for at, arrival in arrivals {
+    invariant timeline.first_arrivals == arrivals[..at] and timeline.last_serial == at
+    invariant every message: Message {
+      timeline.issued.has(message)
+        == (message.kind is :event and timeline.began_with(message.event))
+    }
+
+    event = new_event(edit timeline.last_serial, origin, arrival)
     _ = timeline.pending.put(event, ())
+    timeline.first_arrivals = proof_only(timeline.first_arrivals + [arrival])
+    timeline.issued = proof_only(timeline.issued.with_key(event.notice()))
   }
 
   timeline
 }
 
-fn Timeline.new_event(edit self, arrival: Arrival) -> Event {
-  @next_serial += 1
-  Event { arrival, origin: @origin, serial: @next_serial }
+fn new_event(edit last_serial: Size, origin: Size, arrival: Arrival) -> Event {
+  last_serial += 1
+  Event { arrival, origin, serial: last_serial }
 }
 
 // A station that has had no arrival is still as it began.
@@ -137,6 +218,14 @@ pub fn Timeline.awaits(self, event: Event) -> Bool { @canceled_early.has(event) 
 pub fn Timeline.run_next(edit self, model: Model) -> Step? {
   proved require identical(model, @model)
 
+  // It issues the event that the step causes, which is unlike any before it, and nothing else.
+  claim if result?.caused is some(effect) {
+    not (old @issued).has(effect.notice())
+      and identical(@issued, (old @issued).with_key(effect.notice()))
+  } else {
+    identical(@issued, old @issued)
+  }
+
   // The event moves to the history, and no other is lost.
   claim if result is some(step) {
     @history == old @history + [step]
@@ -152,11 +241,18 @@ pub fn Timeline.run_next(edit self, model: Model) -> Step? {
   event = (try @pending.pop_first()).key
   saved = @state_of(event.arrival.station)
   visit = model.visit(saved, event.arrival)
-  caused: Event? = if model.next_arrival(visit) is some(next) { @new_event(next) } else { none }
+  caused: Event? = if model.next_arrival(visit) is some(next) {
+    new_event(edit @last_serial, @origin, next)
+  } else {
+    none
+  }
+
   step = Step { event, saved, visit, caused }
   @states[event.arrival.station] = saved.after(visit)
   @done.push(step)
   @history = proof_only(@history + [step])
+  @issued =
+    proof_only(if caused is some(effect) { @issued.with_key(effect.notice()) } else { @issued })
   step
 }
 
@@ -180,6 +276,8 @@ pub fn Timeline.receive(edit self, message: Message) -> List<Step> {
   claim if message.kind is :event and not (old self).has(message.event) {
     @has(message.event) == not (old self).awaits(message.event) and not @awaits(message.event)
   }
+
+  claim @has_taken_back(old self, result)
 
   // Nothing from before the message's time is undone, and all that's undone is returned.
   claim old @done == @done + result.reversed()
@@ -227,6 +325,7 @@ fn Timeline.rewind_to(edit self, event: Event) -> List<Step> {
   }
 
   claim identical(@canceled_early, old @canceled_early)
+  claim @has_taken_back(old self, result)
 
   var undone = List<Step>()
   while @done.last() is some(step) and step.event >= event {
@@ -235,6 +334,9 @@ fn Timeline.rewind_to(edit self, event: Event) -> List<Step> {
     undone.push(step)
     @done.truncate(@done.size - 1)
     @history = proof_only(@history[..@history.size - 1])
+    @issued = proof_only(
+      if step.caused is some(effect) { @issued.with_key(effect.cancellation()) } else { @issued }
+    )
   }
 
   undone

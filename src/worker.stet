@@ -33,7 +33,7 @@ pub type Worker {
   claim @outbox.from == @id
   // The settled time that a worker knows never moves backward.
   claim every method { @settled >= old @settled }
-  claim every method { identical(@timeline.model, old @timeline.model) }
+  claim every method { @timeline.has_same_start(old @timeline) }
 
 // It has no event left to run from before this time, and no such message that's unconfirmed.
 pub spec fn Worker.is_clear_before(self, time: Int) -> Bool {
