@@ -29,6 +29,8 @@ pub type Cluster {
   // Every worker runs the same model, from first to last.
   claim every worker in @workers { identical(worker.timeline.model, @model) }
   claim every method { identical(@model, old @model) }
+  // Every worker has sent all the events and cancellations that its steps and rollbacks called for.
+  claim every worker in @workers { worker.owes_nothing() }
   // The settled time never moves backward.
   claim every method { @coordinator.settled >= old @coordinator.settled }
   // No worker has an event left to run, or a message unconfirmed, from before the settled time.

@@ -18,10 +18,41 @@ pub type Outbox {
   pub readonly unconfirmed: Map<LetterId, Message> = Map(),
   unsent: List<LetterId> = [],
   retries: Deque<Retry> = Deque(),
+  // Every message that has ever been posted, with the one letter that carries it.
+  pub readonly posted: ProofOnly<SpecMap<Message, LetterId>> =
+    proof_only(SpecMap<Message, LetterId>()),
 }
   claim every id, _ in @unconfirmed {
     id.from == @from and id.number < (@posted_to.get(id.to) else 0)
   }
+  claim every id, message in @unconfirmed { @posted.get(message) == id }
+  claim every message: Message {
+    if @posted.get(message) is some(id) { id.from == @from and id.number < @count_to(id.to) }
+  }
+  // No letter carries two messages.
+  claim every a: Message {
+    every b: Message {
+      if @posted.has(a) and @posted.get(a) == @posted.get(b) { a == b }
+    }
+  }
+
+// How many letters it has ever posted to this worker.
+pub spec fn Outbox.count_to(self, to: Size) -> Int { @posted_to.get(to) else 0 }
+
+// Since `earlier`, it may have posted letters, under new numbers, but it has given none up.
+pub spec fn Outbox.has_only_posted(self, earlier: Outbox) -> Bool {
+  @holds_all_of(earlier)
+    and (every to: Size { @count_to(to) >= earlier.count_to(to) })
+    and every message: Message {
+      if earlier.posted.has(message) {
+        @posted.get(message) == earlier.posted.get(message)
+      } else if @posted.get(message) is some(id) {
+        id.number >= earlier.count_to(id.to) and @unconfirmed.get(id) == message
+      } else {
+        true
+      }
+    }
+}
 
 pub spec fn Outbox.holds(self, letter: Letter) -> Bool {
   @unconfirmed.get(letter.id) == letter.message
@@ -38,18 +69,25 @@ pub spec fn Outbox.is_clear_before(self, time: Int) -> Bool {
 pub fn Outbox.new(from: Size) -> Outbox { Outbox { from } }
 
 pub fn Outbox.post(edit self, to: Size, message: Message) {
+  proved require not @posted.has(message)
+
   // It adds this message, and leaves the others alone.
   claim any id, held in @unconfirmed {
     id.to == to and held == message and not (old @unconfirmed).has(id)
   }
 
-  claim @holds_all_of(old self)
+  claim @has_only_posted(old self) and @posted.get(message)?.to == to
+  claim every other: Message {
+    other == message or @posted.get(other) == (old @posted).get(other)
+  }
+
   claim every id, held in @unconfirmed { (old @unconfirmed).get(id) == held or held == message }
 
   id = LetterId { from: @from, to, number: @posted_to.get(to) else 0 }
   @posted_to[to] = id.number + 1
   @unconfirmed[id] = message
   @unsent.push(id)
+  @posted = proof_only(@posted.with_entry(message, id))
 }
 
 pub fn Outbox.confirm(edit self, id: LetterId) { _ = @unconfirmed.swap_remove(id) }
@@ -57,7 +95,7 @@ pub fn Outbox.confirm(edit self, id: LetterId) { _ = @unconfirmed.swap_remove(id
 // The letters to send now: new ones, and those that have waited `timeout` to be confirmed.
 pub fn Outbox.due_letters(edit self, now: Tick, timeout: Tick) -> List<Letter> {
   claim every letter in result { @holds(letter) }
-  claim identical(@unconfirmed, old @unconfirmed)
+  claim identical(self, Outbox { ..old self, unsent: @unsent, retries: @retries })
 
   var due = replace(edit @unsent, []), letters = List<Letter>()
   while @retries.first() is some(retry) and retry.due <= now {

@@ -53,6 +53,8 @@ pub type Timeline {
   pub readonly first_arrivals: ProofOnly<List<Arrival>>,
   // Every event that it has ever made, and every cancellation that a rollback has called for.
   pub readonly issued: ProofOnly<SpecSet<Message>> = proof_only(SpecSet<Message>()),
+  // Every message that it has been given. Its first events count as given.
+  pub readonly received: ProofOnly<SpecSet<Message>> = proof_only(SpecSet<Message>()),
 }
   claim @pending.is_valid()
   claim every step in @history { step.follows(@model) }
@@ -163,6 +165,7 @@ pub spec fn Timeline.has(self, event: Event) -> Bool {
 pub fn Timeline.new(model: Model, origin: Size, arrivals: [Arrival]) -> Timeline {
   claim identical(result.model, model) and result.origin == origin
   claim result.first_arrivals == arrivals and result.history.is_empty()
+  claim identical(result.received, result.issued)
   claim every message: Message {
     result.issued.has(message) == (message.kind is :event and result.began_with(message.event))
   }
@@ -170,6 +173,7 @@ pub fn Timeline.new(model: Model, origin: Size, arrivals: [Arrival]) -> Timeline
   var timeline = Timeline { origin, model: proof_only(model), first_arrivals: proof_only([]) }
   for at, arrival in arrivals {
     invariant timeline.first_arrivals == arrivals[..at] and timeline.last_serial == at
+    invariant identical(timeline.received, timeline.issued)
     invariant every message: Message {
       timeline.issued.has(message)
         == (message.kind is :event and timeline.began_with(message.event))
@@ -179,6 +183,7 @@ pub fn Timeline.new(model: Model, origin: Size, arrivals: [Arrival]) -> Timeline
     _ = timeline.pending.put(event, ())
     timeline.first_arrivals = proof_only(timeline.first_arrivals + [arrival])
     timeline.issued = proof_only(timeline.issued.with_key(event.notice()))
+    timeline.received = timeline.issued
   }
 
   timeline
@@ -225,6 +230,8 @@ pub fn Timeline.run_next(edit self, model: Model) -> Step? {
   } else {
     identical(@issued, old @issued)
   }
+
+  claim identical(@received, old @received)
 
   // The event moves to the history, and no other is lost.
   claim if result is some(step) {
@@ -278,6 +285,7 @@ pub fn Timeline.receive(edit self, message: Message) -> List<Step> {
   }
 
   claim @has_taken_back(old self, result)
+  claim identical(@received, (old @received).with_key(message))
 
   // Nothing from before the message's time is undone, and all that's undone is returned.
   claim old @done == @done + result.reversed()
@@ -293,22 +301,26 @@ pub fn Timeline.receive(edit self, message: Message) -> List<Step> {
 
 fn Timeline.add(edit self, event: Event) -> List<Step> {
   if @awaits(event) {
+    @received = proof_only(@received.with_key(event.notice()))
     _ = @canceled_early.swap_remove(event)
     return []
   }
 
   undone = @rewind_to(event)
+  @received = proof_only(@received.with_key(event.notice()))
   _ = @pending.put(event, ())
   undone
 }
 
 fn Timeline.cancel(edit self, event: Event) -> List<Step> {
   if not @holds(event) {
+    @received = proof_only(@received.with_key(event.cancellation()))
     @canceled_early.add(event)
     return []
   }
 
   undone = @rewind_to(event)
+  @received = proof_only(@received.with_key(event.cancellation()))
   _ = @pending.remove(event)
   undone
 }
@@ -324,7 +336,7 @@ fn Timeline.rewind_to(edit self, event: Event) -> List<Step> {
     if @pending.has(other) { (old @pending).has(other) or other >= event }
   }
 
-  claim identical(@canceled_early, old @canceled_early)
+  claim identical(@canceled_early, old @canceled_early) and identical(@received, old @received)
   claim @has_taken_back(old self, result)
 
   var undone = List<Step>()

@@ -3,12 +3,23 @@
 import ./mail { Inbox, Letter, LetterId, Outbox, Tick }
 import ./model { Arrival, Model, Time }
 import ./rounds { Poll, Report }
-import ./timeline { Message, Step, Timeline, end_of_time }
+import ./timeline { Message, Step, Timeline, end_of_time, have_own_effects, is_caused_by }
 
 // Each worker has a run of neighboring stations. If there are too few, some workers have none.
-data Layout { stations: Size, workers: Size }
+pub data Layout { stations: Size, workers: Size }
 
-fn Layout.owner(self, station: Size) -> Size { station * @workers / @stations }
+pub spec fn Layout.owner_of(self, station: Int) -> Int {
+  opaque
+
+  if @stations == 0 { 0 } else { station * @workers / @stations }
+}
+
+fn Layout.owner(self, station: Size) -> Size {
+  require station < @stations
+  claim result == @owner_of(station) and (result < @workers or @workers == 0)
+
+  station * @workers / @stations
+}
 
 // Confirms that a letter has been delivered, and says which round its receiver last reported in.
 pub data Receipt { letter: LetterId, round: Size }
@@ -22,7 +33,7 @@ pub type Effect =
 
 pub type Worker {
   pub readonly id: Size,
-  layout: Layout,
+  pub readonly layout: Layout,
   pub readonly timeline: Timeline,
   pub readonly outbox: Outbox,
   pub readonly inbox: Inbox,
@@ -30,10 +41,32 @@ pub type Worker {
   pub readonly reported: Time = 0,  // What it reported then.
   pub readonly settled: Time = 0,   // The latest settled time that it has heard of.
 }
-  claim @outbox.from == @id
+  claim @outbox.from == @id and @timeline.origin == @id and @id < @layout.workers
+  // A letter goes to the worker that owns its event's station.
+  claim every message: Message {
+    if @outbox.posted.get(message) is some(letter) {
+      message.event.origin == @id
+        and letter.to == @layout.owner_of(message.event.arrival.station)
+        and letter.to != @id
+        and letter.to < @layout.workers
+    }
+  }
+  // It sends every event that it causes and every cancellation that's called for, and nothing else.
+  claim every pub method {
+    if (old self).owes_nothing() { @owes_nothing() }
+  }
   // The settled time that a worker knows never moves backward.
   claim every method { @settled >= old @settled }
   claim every method { @timeline.has_same_start(old @timeline) }
+
+// It has posted this message, or handed it to its own timeline.
+pub spec fn Worker.has_sent(self, message: Message) -> Bool {
+  @outbox.posted.has(message) or (message.event.origin == @id and @timeline.received.has(message))
+}
+
+pub spec fn Worker.owes_nothing(self) -> Bool {
+  every message: Message { @has_sent(message) == @timeline.issued.has(message) }
+}
 
 // It has no event left to run from before this time, and no such message that's unconfirmed.
 pub spec fn Worker.is_clear_before(self, time: Int) -> Bool {
@@ -52,13 +85,16 @@ pub spec fn Worker.stays_clear(self, earlier: Worker, cause: Int) -> Bool {
 // Only its events have changed, and it has posted letters.
 spec fn Worker.has_only_worked(self, earlier: Worker) -> Bool {
   identical(self, Worker { ..earlier, timeline: @timeline, outbox: @outbox })
-    and @outbox.holds_all_of(earlier.outbox)
+    and @outbox.has_only_posted(earlier.outbox)
 }
 
 // One worker for each share of the model's stations, with the jobs that start there.
 pub fn share_out(model: Model, count: Size) -> List<Worker> {
   claim result.size == count
-  claim every worker in result { identical(worker.timeline.model, model) }
+  claim every worker in result {
+    identical(worker.timeline.model, model) and worker.owes_nothing()
+  }
+
   claim every id, worker in result {
     worker.id == id and worker.round == 0 and worker.reported == 0 and worker.settled == 0
   }
@@ -79,7 +115,7 @@ pub fn share_out(model: Model, count: Size) -> List<Worker> {
 // than `window` past the settled time. The earliest event of all is never held back for good, since
 // the rounds bring the settled time right up to it.
 pub fn Worker.run_next(edit self, model: Model, window: Time? = none) -> Bool {
-  proved require identical(model, @timeline.model)
+  proved require identical(model, @timeline.model), @owes_nothing()
   claim @has_only_worked(old self) and @stays_clear(old self, end_of_time)
 
   if window is some(limit) and @timeline.next_time() - @settled > limit { return false }
@@ -90,7 +126,15 @@ pub fn Worker.run_next(edit self, model: Model, window: Time? = none) -> Bool {
 
 // Returns true if the message has to cross the network.
 fn Worker.send(edit self, message: Message) -> Bool {
+  proved require message.event.origin == @id, not @has_sent(message)
   claim @has_only_worked(old self) and @stays_clear(old self, message.event.time())
+  claim every other: Message {
+    @has_sent(other) == ((old self).has_sent(other) or other == message)
+  }
+
+  claim every other: Message {
+    @timeline.issued.has(other) == (old @timeline.issued).has(other)
+  }
 
   owner = @layout.owner(message.event.arrival.station)
   if owner != @id {
@@ -110,14 +154,17 @@ pub fn Worker.due_letters(edit self, now: Tick, timeout: Tick) -> List<Letter> {
   claim every letter in result { @outbox.holds(letter) and letter.id.from == @id }
   claim identical(self, Worker { ..old self, outbox: @outbox })
   claim identical(@outbox.unconfirmed, old @outbox.unconfirmed)
+    and @outbox.has_only_posted(old @outbox)
 
   @outbox.due_letters(now, timeout)
 }
 
 // Even a repeat gets a receipt, since the first one may have been lost.
 pub fn Worker.receive_letter(edit self, letter: Letter) -> (Receipt, Effect) {
+  proved require @owes_nothing()
+  proved require @inbox.has(letter.id.from, letter.id.number) or letter.message.event.origin != @id
   claim @stays_clear(old self, letter.message.event.time())
-  claim @outbox.holds_all_of(old @outbox)
+  claim @outbox.has_only_posted(old @outbox)
 
   // A repeat changes no event.
   claim if (old @inbox).has(letter.id.from, letter.id.number) {
@@ -130,6 +177,8 @@ pub fn Worker.receive_letter(edit self, letter: Letter) -> (Receipt, Effect) {
 }
 
 fn Worker.obey(edit self, message: Message) -> Effect {
+  proved require @owes_nothing(), message.event.origin != @id
+  claim @owes_nothing()
   claim @has_only_worked(old self) and @stays_clear(old self, message.event.time())
 
   was_canceled = @timeline.awaits(message.event)
@@ -141,6 +190,23 @@ fn Worker.obey(edit self, message: Message) -> Effect {
 
 // Returns how many of the cancellations are for other workers.
 fn Worker.cancel_effects_of(edit self, undone: [Step]) -> Size {
+  proved require have_own_effects(undone)
+  proved require every step in undone {
+    if step.caused is some(effect) {
+      effect.origin == @id and not @has_sent(effect.cancellation())
+    }
+  }
+
+  claim every message: Message {
+    @has_sent(message)
+      == ((old self).has_sent(message)
+        or (message.kind is :cancellation and is_caused_by(message.event, undone)))
+  }
+
+  claim every message: Message {
+    @timeline.issued.has(message) == (old @timeline.issued).has(message)
+  }
+
   claim @has_only_worked(old self)
   claim every time: Time {
     if (old self).is_clear_before(time) and every step in undone { step.event.time() >= time } {
@@ -149,7 +215,13 @@ fn Worker.cancel_effects_of(edit self, undone: [Step]) -> Size {
   }
 
   var sent: Size = 0
-  for step in undone {
+  for at, step in undone {
+    invariant every message: Message {
+      @has_sent(message)
+        == ((old self).has_sent(message)
+          or (message.kind is :cancellation and is_caused_by(message.event, undone[..at])))
+    }
+
     event = step.caused else continue
     if @send(Message { kind: :cancellation, event }) { sent += 1 }
   }
