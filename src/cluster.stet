@@ -1,6 +1,6 @@
 // All the nodes together. Each method lets one node take one step, and returns the packets that it
 // sends. The caller plays the network, and may deliver those in any order, any number of times.
-part safety
+part safety, delivery
 
 import ./mail { Letter, LetterId, Tick }
 import ./model { Model, Time }
@@ -31,6 +31,8 @@ pub type Cluster {
   claim every method { identical(@model, old @model) }
   // Every worker has sent all the events and cancellations that its steps and rollbacks called for.
   claim every worker in @workers { worker.owes_nothing() }
+  // Each of those reaches its timeline once, or is still being sent. See delivery.stet.
+  claim all_agree(@workers)
   // The settled time never moves backward.
   claim every method { @coordinator.settled >= old @coordinator.settled }
   // No worker has an event left to run, or a message unconfirmed, from before the settled time.
@@ -63,11 +65,9 @@ pub spec fn Cluster.has_sent(self, packets: [Packet]) -> Bool {
 pub fn Cluster.new(model: Model, workers: Size) -> Cluster {
   require workers >= 1
 
-  Cluster {
-    workers: share_out(model, workers),
-    coordinator: Coordinator.new(workers),
-    model: proof_only(model),
-  }
+  shares = share_out(model, workers)
+  proof agree_at_first(shares)
+  Cluster { workers: shares, coordinator: Coordinator.new(workers), model: proof_only(model) }
 }
 
 // Returns false if the worker has no event that it may run.
@@ -75,7 +75,10 @@ pub fn Cluster.run_next(edit self, worker: Size, model: Model, window: Time? = n
   proved require identical(model, @model)
   claim identical(@sent, old @sent)
 
-  @workers[worker].run_next(model, window)
+  spec before = @workers
+  has_run = @workers[worker].run_next(model, window)
+  proof agree_after_work(before, @workers, worker)
+  has_run
 }
 
 pub fn Cluster.due_letters(edit self, worker: Size, now: Tick, timeout: Tick) -> List<Packet> {
@@ -85,6 +88,7 @@ pub fn Cluster.due_letters(edit self, worker: Size, now: Tick, timeout: Tick) ->
   packets = @workers[worker].due_letters(now, timeout).map(letter => Packet.letter(letter))
   @sent = proof_only(@sent.union(SpecSet.of(packets)))
   proof pins_hold(before, @workers, @coordinator.round, sent_before, @sent)
+  proof agree_after_work(before, @workers, worker)
   packets
 }
 
@@ -114,7 +118,14 @@ fn Cluster.deliver_letter(edit self, letter: Letter) -> Delivery {
   proved require @sent.has(:letter(letter))
 
   spec (before, sent_before) = (@workers, @sent)
+  proof if not is_delivered(letter.id, before) { letter_is_new(before, letter) }
   (receipt, effect) = @workers[letter.id.to].receive_letter(letter)
+  proof if is_delivered(letter.id, before) {
+    agree_after_work(before, @workers, letter.id.to)
+  } else {
+    agree_after_letter(before, @workers, letter)
+  }
+
   @sent = proof_only(@sent.with_key(:receipt(receipt)))
   spec round = @coordinator.round
   proof pins_hold(before, @workers, round, sent_before, @sent)
@@ -140,6 +151,7 @@ fn Cluster.deliver_receipt(edit self, receipt: Receipt) -> Delivery {
 
   spec (before, round) = (@workers, @coordinator.round)
   @workers[receipt.letter.from].receive_receipt(receipt)
+  proof agree_after_receipt(before, @workers, receipt.letter)
 
   // If the letter was pinned, its sender has now reported, and counted it.
   prove if is_pinned(receipt.letter, before, round, @sent) { receipt.round == round }
@@ -155,7 +167,9 @@ fn Cluster.deliver_receipt(edit self, receipt: Receipt) -> Delivery {
 fn Cluster.deliver_poll(edit self, poll: Poll) -> Delivery {
   proved require @sent.has(:poll(poll))
 
+  spec before = @workers
   (report, steps) = @workers[poll.to].receive_poll(poll)
+  proof agree_after_work(before, @workers, poll.to)
   @sent = proof_only(@sent.with_key(:report(report)))
   Delivery { reply: :report(report), news: :released(poll.to, @workers[poll.to].settled, steps) }
 }

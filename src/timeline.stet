@@ -266,6 +266,8 @@ pub fn Timeline.run_next(edit self, model: Model) -> Step? {
 // Takes a message, which may come only once. Returns the steps that it undid, the latest first.
 // It's for the caller to cancel the events that those caused.
 pub fn Timeline.receive(edit self, message: Message) -> List<Step> {
+  proved require not @received.has(message)
+
   // A message touches no event but its own. The others may have to be run again, but none is lost.
   claim every other: Event {
     other == message.event

@@ -21,6 +21,28 @@ fn Layout.owner(self, station: Size) -> Size {
   station * @workers / @stations
 }
 
+// These are all the first arrivals at one worker's stations, and every other has a worker too.
+pub spec fn Layout.is_share(self, model: Model, worker: Int, share: [Arrival]) -> Bool {
+  opaque
+
+  is_by_job(share)
+    and (every arrival in share {
+      model.begins_with(arrival) and @owner_of(arrival.station) == worker
+    })
+    and every arrival: Arrival {
+      if model.begins_with(arrival) {
+        0 <= @owner_of(arrival.station) < @workers
+          and (@owner_of(arrival.station) != worker or share.has(arrival))
+      }
+    }
+}
+
+spec fn is_by_job(arrivals: [Arrival]) -> Bool {
+  every j in 0..arrivals.size {
+    every i in 0..j { arrivals[i].job < arrivals[j].job }
+  }
+}
+
 // Confirms that a letter has been delivered, and says which round its receiver last reported in.
 pub data Receipt { letter: LetterId, round: Size }
 
@@ -42,6 +64,7 @@ pub type Worker {
   pub readonly settled: Time = 0,   // The latest settled time that it has heard of.
 }
   claim @outbox.from == @id and @timeline.origin == @id and @id < @layout.workers
+  claim @layout.is_share(@timeline.model, @id, @timeline.first_arrivals)
   // A letter goes to the worker that owns its event's station.
   claim every message: Message {
     if @outbox.posted.get(message) is some(letter) {
@@ -51,6 +74,11 @@ pub type Worker {
         and letter.to < @layout.workers
     }
   }
+  claim every message: Message {
+    if @timeline.received.has(message) {
+      @owns(message.event.arrival) and message.event.origin < @layout.workers
+    }
+  }
   // It sends every event that it causes and every cancellation that's called for, and nothing else.
   claim every pub method {
     if (old self).owes_nothing() { @owes_nothing() }
@@ -58,6 +86,16 @@ pub type Worker {
   // The settled time that a worker knows never moves backward.
   claim every method { @settled >= old @settled }
   claim every method { @timeline.has_same_start(old @timeline) }
+
+pub spec fn Worker.owns(self, arrival: Arrival) -> Bool { @layout.owner_of(arrival.station) == @id }
+
+// The message is from another worker, is for this one, and hasn't come before.
+pub spec fn Worker.can_obey(self, message: Message) -> Bool {
+  @owns(message.event.arrival)
+    and message.event.origin != @id
+    and message.event.origin < @layout.workers
+    and not @timeline.received.has(message)
+}
 
 // It has posted this message, or handed it to its own timeline.
 pub spec fn Worker.has_sent(self, message: Message) -> Bool {
@@ -82,6 +120,67 @@ pub spec fn Worker.stays_clear(self, earlier: Worker, cause: Int) -> Bool {
   }
 }
 
+// It has had no letter, and posted none.
+pub spec fn Worker.is_new(self) -> Bool {
+  @outbox.posted.is_empty()
+    and (every message: Message {
+      if @timeline.received.has(message) { message.event.origin == @id }
+    })
+    and every from: Size {
+      every number: Size { not @inbox.has(from, number) }
+    }
+}
+
+// Since `earlier`, it may have sent messages, but it has had none from another worker.
+pub spec fn Worker.has_heard_nothing(self, earlier: Worker) -> Bool {
+  @has_only_sent(earlier) and identical(@inbox, earlier.inbox) and every message: Message {
+    if message.event.origin != @id {
+      @timeline.received.has(message) == earlier.timeline.received.has(message)
+    }
+  }
+}
+
+// The same, but for this one letter, which its inbox has taken and its timeline has had.
+pub spec fn Worker.has_heard(self, earlier: Worker, letter: Letter) -> Bool {
+  @has_only_sent(earlier)
+    and (every from: Size {
+      every number: Size {
+        @inbox.has(from, number)
+          == (earlier.inbox.has(from, number)
+            or (from == letter.id.from and number == letter.id.number))
+      }
+    })
+    and @has_obeyed(earlier, letter.message)
+}
+
+pub spec fn Worker.has_obeyed(self, earlier: Worker, message: Message) -> Bool {
+  every other: Message {
+    if other.event.origin != @id {
+      @timeline.received.has(other) == (earlier.timeline.received.has(other) or other == message)
+    }
+  }
+}
+
+// It has forgotten nothing that it had sent.
+pub spec fn Worker.has_only_sent(self, earlier: Worker) -> Bool {
+  @id == earlier.id
+    and @layout == earlier.layout
+    and @outbox.has_only_posted(earlier.outbox)
+    and every message: Message {
+      if earlier.timeline.received.has(message) { @timeline.received.has(message) }
+    }
+}
+
+// Since `earlier`, it has stopped sending this letter, and has sent and received no other.
+pub spec fn Worker.has_given_up(self, earlier: Worker, letter: LetterId) -> Bool {
+  identical(self, Worker { ..earlier, outbox: @outbox, round: @round, reported: @reported })
+    and identical(@outbox.posted, earlier.outbox.posted)
+    and (every to: Size { @outbox.count_to(to) == earlier.outbox.count_to(to) })
+    and every id, message in earlier.outbox.unconfirmed {
+      id == letter or @outbox.unconfirmed.get(id) == message
+    }
+}
+
 // Only its events have changed, and it has posted letters.
 spec fn Worker.has_only_worked(self, earlier: Worker) -> Bool {
   identical(self, Worker { ..earlier, timeline: @timeline, outbox: @outbox })
@@ -92,6 +191,10 @@ spec fn Worker.has_only_worked(self, earlier: Worker) -> Bool {
 pub fn share_out(model: Model, count: Size) -> List<Worker> {
   claim result.size == count
   claim every worker in result {
+    worker.is_new() and worker.layout == Layout { stations: model.stations.size, workers: count }
+  }
+
+  claim every worker in result {
     identical(worker.timeline.model, model) and worker.owes_nothing()
   }
 
@@ -101,7 +204,24 @@ pub fn share_out(model: Model, count: Size) -> List<Worker> {
 
   layout = Layout { stations: model.stations.size, workers: count }
   var shares = List.filled(count, List<Arrival>())
-  for arrival in model.first_arrivals() { shares[layout.owner(arrival.station)].push(arrival) }
+  arrivals = model.first_arrivals()
+  for at, arrival in arrivals {
+    invariant shares.size == count
+    invariant every id, share in shares {
+      every each in share {
+        layout.owner_of(each.station) == id and each.job < at and model.begins_with(each)
+      }
+    }
+
+    invariant every share in shares { is_by_job(share) }
+    invariant every each in arrivals[..at] {
+      0 <= layout.owner_of(each.station) < count and shares[layout.owner_of(each.station)].has(each)
+    }
+
+    shares[layout.owner(arrival.station)].push(arrival)
+  }
+
+  prove every id, share in shares { layout.is_share(model, id, share) }
   List.filled_by(count, id => Worker {
     id,
     layout,
@@ -117,6 +237,7 @@ pub fn share_out(model: Model, count: Size) -> List<Worker> {
 pub fn Worker.run_next(edit self, model: Model, window: Time? = none) -> Bool {
   proved require identical(model, @timeline.model), @owes_nothing()
   claim @has_only_worked(old self) and @stays_clear(old self, end_of_time)
+  claim @has_heard_nothing(old self)
 
   if window is some(limit) and @timeline.next_time() - @settled > limit { return false }
   step = @timeline.run_next(model) else return false
@@ -127,6 +248,7 @@ pub fn Worker.run_next(edit self, model: Model, window: Time? = none) -> Bool {
 // Returns true if the message has to cross the network.
 fn Worker.send(edit self, message: Message) -> Bool {
   proved require message.event.origin == @id, not @has_sent(message)
+  claim @has_heard_nothing(old self)
   claim @has_only_worked(old self) and @stays_clear(old self, message.event.time())
   claim every other: Message {
     @has_sent(other) == ((old self).has_sent(other) or other == message)
@@ -153,8 +275,7 @@ fn Worker.send(edit self, message: Message) -> Bool {
 pub fn Worker.due_letters(edit self, now: Tick, timeout: Tick) -> List<Letter> {
   claim every letter in result { @outbox.holds(letter) and letter.id.from == @id }
   claim identical(self, Worker { ..old self, outbox: @outbox })
-  claim identical(@outbox.unconfirmed, old @outbox.unconfirmed)
-    and @outbox.has_only_posted(old @outbox)
+  claim identical(@outbox.unconfirmed, old @outbox.unconfirmed) and @has_heard_nothing(old self)
 
   @outbox.due_letters(now, timeout)
 }
@@ -162,13 +283,17 @@ pub fn Worker.due_letters(edit self, now: Tick, timeout: Tick) -> List<Letter> {
 // Even a repeat gets a receipt, since the first one may have been lost.
 pub fn Worker.receive_letter(edit self, letter: Letter) -> (Receipt, Effect) {
   proved require @owes_nothing()
-  proved require @inbox.has(letter.id.from, letter.id.number) or letter.message.event.origin != @id
+  proved require @inbox.has(letter.id.from, letter.id.number) or @can_obey(letter.message)
   claim @stays_clear(old self, letter.message.event.time())
   claim @outbox.has_only_posted(old @outbox)
 
-  // A repeat changes no event.
+  // A repeat changes no event, and a new letter's message reaches the timeline.
   claim if (old @inbox).has(letter.id.from, letter.id.number) {
-    identical(@timeline, old @timeline) and identical(@outbox, old @outbox)
+    identical(@timeline, old @timeline)
+      and identical(@outbox, old @outbox)
+      and @has_heard_nothing(old self)
+  } else {
+    @has_heard(old self, letter)
   }
 
   is_new = @inbox.accept(letter.id.from, letter.id.number)
@@ -177,8 +302,8 @@ pub fn Worker.receive_letter(edit self, letter: Letter) -> (Receipt, Effect) {
 }
 
 fn Worker.obey(edit self, message: Message) -> Effect {
-  proved require @owes_nothing(), message.event.origin != @id
-  claim @owes_nothing()
+  proved require @owes_nothing(), @can_obey(message)
+  claim @owes_nothing() and @has_only_sent(old self) and @has_obeyed(old self, message)
   claim @has_only_worked(old self) and @stays_clear(old self, message.event.time())
 
   was_canceled = @timeline.awaits(message.event)
@@ -207,7 +332,7 @@ fn Worker.cancel_effects_of(edit self, undone: [Step]) -> Size {
     @timeline.issued.has(message) == (old @timeline.issued).has(message)
   }
 
-  claim @has_only_worked(old self)
+  claim @has_only_worked(old self) and @has_heard_nothing(old self)
   claim every time: Time {
     if (old self).is_clear_before(time) and every step in undone { step.event.time() >= time } {
       @is_clear_before(time) and @timeline.keeps_past(old @timeline, time)
@@ -233,6 +358,8 @@ fn Worker.cancel_effects_of(edit self, undone: [Step]) -> Size {
 // reported, the receiver's report may have missed it. So the sender makes its own report for that
 // round first, and only then stops counting the letter.
 pub fn Worker.receive_receipt(edit self, receipt: Receipt) {
+  claim @has_given_up(old self, receipt.letter)
+
   @report_in(receipt.round)
   @outbox.confirm(receipt.letter)
 }
@@ -244,6 +371,7 @@ pub fn Worker.receive_poll(edit self, poll: Poll) -> (Report, List<Step>) {
   claim @settled >= poll.settled and old @timeline.done == result.1 + @timeline.done
   claim every step in result.1 { step.event.time() < @settled }
   claim every step in @timeline.done { step.event.time() >= @settled }
+  claim @has_heard_nothing(old self)
 
   @report_in(poll.round)
   @settled = max(@settled, poll.settled)  // An old poll may come after a newer one.
