@@ -5,7 +5,7 @@ part safety, delivery
 import ./mail { Letter, LetterId, Tick }
 import ./model { Model, Time }
 import ./rounds { Coordinator, Poll, Report }
-import ./timeline { Message, Step }
+import ./timeline { Event, Message, Step }
 import ./worker { Effect, Receipt, Worker, share_out }
 
 pub type Packet = letter(Letter) | receipt(Receipt) | poll(Poll) | report(Report)
@@ -56,6 +56,39 @@ pub type Cluster {
 pub proof fn undelivered_is_unsettled(cluster: Cluster, letter: Letter) {
   require cluster.sent.has(:letter(letter)), not is_delivered(letter.id, cluster.workers)
   claim letter.message.event.time() >= cluster.coordinator.settled
+}
+
+// A cancellation removes exactly its own event, from one worker to another. An event that's kept
+// anywhere is at its station's owner, and is one whose cause hasn't been undone, unless its
+// cancellation is still on its way.
+pub proof fn only_wanted_events_are_kept(cluster: Cluster, keeper: Size, event: Event) {
+  require keeper < cluster.workers.size, cluster.workers[keeper].timeline.keeps(event)
+  claim cluster.workers[keeper].owns(event.arrival)
+  claim cluster.workers.get(event.origin) is some(maker)
+    and (maker.timeline.stands_by(event) or maker.is_sending(event.cancellation()))
+
+  prove cluster.workers[keeper].timeline.received.has(event.notice())
+
+  received_was_sent(cluster.workers, keeper, event.notice())
+  if cluster.workers[event.origin].has_sent(event.cancellation()) {
+    sent_is_received(cluster.workers, event.origin, event.cancellation())
+  }
+}
+
+// And an event whose cause hasn't been undone is kept by its station's owner, or is on its way
+// there.
+pub proof fn wanted_events_are_kept(cluster: Cluster, maker: Size, event: Event) {
+  require maker < cluster.workers.size, cluster.workers[maker].timeline.stands_by(event)
+
+  spec owner = cluster.workers[maker].layout.owner_of(event.arrival.station)
+  claim cluster.workers.get(owner) is some(keeper)
+    and (keeper.timeline.keeps(event) or cluster.workers[maker].is_sending(event.notice()))
+
+  prove event.stands_in(cluster.workers[maker].timeline.issued)
+  sent_is_received(cluster.workers, maker, event.notice())
+  if cluster.workers[owner].timeline.received.has(event.cancellation()) {
+    received_was_sent(cluster.workers, owner, event.cancellation())
+  }
 }
 
 pub spec fn Cluster.has_sent(self, packets: [Packet]) -> Bool {

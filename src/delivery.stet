@@ -88,3 +88,26 @@ proof fn agree_after_receipt(before: [Worker], after: [Worker], id: LetterId) {
   unfold all_agree(before)
   unfold all_agree(after)
 }
+
+proof fn received_was_sent(workers: [Worker], receiver: Int, message: Message) {
+  require all_agree(workers), 0 <= receiver < workers.size
+  require workers[receiver].timeline.received.has(message)
+  claim workers.get(message.event.origin) is some(sender)
+    and sender.has_sent(message)
+    and sender.layout == workers[receiver].layout
+
+  unfold all_agree(workers)
+  prove agree(workers[message.event.origin], workers[receiver])
+}
+
+proof fn sent_is_received(workers: [Worker], sender: Int, message: Message) {
+  require all_agree(workers), 0 <= sender < workers.size, workers[sender].has_sent(message)
+
+  spec owner = workers[sender].layout.owner_of(message.event.arrival.station)
+  claim workers.get(owner) is some(receiver)
+    and (receiver.timeline.received.has(message) or workers[sender].is_sending(message))
+
+  unfold all_agree(workers)
+  prove 0 <= owner < workers.size
+  prove agree(workers[sender], workers[owner])
+}

@@ -49,6 +49,7 @@ pub type Timeline {
   canceled_early: Set<Event> = Set(),
   // Every step that hasn't been undone, including those that have been released.
   pub readonly history: ProofOnly<List<Step>> = proof_only([]),
+  pub readonly released_before: ProofOnly<Time> = proof_only(0),
   pub readonly model: ProofOnly<Model>,
   pub readonly first_arrivals: ProofOnly<List<Arrival>>,
   // Every event that it has ever made, and every cancellation that a rollback has called for.
@@ -59,13 +60,14 @@ pub type Timeline {
   claim @pending.is_valid()
   claim every step in @history { step.follows(@model) }
   claim every method { @has_same_start(old self) }
+  claim every method except [release_before] { @released_before == old @released_before }
   // Events have been run in order, and none has been skipped.
-  claim every j in 0..@done.size {
-    every i in 0..j { @done[i].event < @done[j].event }
+  claim every j in 0..@history.size {
+    every i in 0..j { @history[i].event < @history[j].event }
   }
   claim every event: Event {
     if @pending.has(event) {
-      every step in @done { step.event < event }
+      event.time() >= @released_before and every step in @history { step.event < event }
     }
   }
   // A rollback leaves no trace: each station is just as the steps that weren't undone have left it.
@@ -76,10 +78,19 @@ pub type Timeline {
   claim every at, step in @history {
     is_left_by(step.saved, @history[..at], step.event.arrival.station)
   }
-  // It has canceled just those of its events whose causes were undone.
-  claim every event: Event {
-    event.stands_in(@issued) == (@began_with(event) or is_caused_by(event, @history))
+  // The steps that have been released are those before one time.
+  claim every at, step in @history {
+    (at < @released_count()) == (step.event.time() < @released_before)
   }
+  // It keeps just the events that it has been given and whose cancellations it hasn't, in whichever
+  // order those came.
+  claim every event: Event { @keeps(event) == event.stands_in(@received) }
+  claim every event: Event {
+    @canceled_early.has(event)
+      == (@received.has(event.cancellation()) and not @received.has(event.notice()))
+  }
+  // It has canceled just those of its events whose causes were undone.
+  claim every event: Event { event.stands_in(@issued) == @stands_by(event) }
   // Its serials only grow, so no two of its events share one.
   claim every message: Message {
     if @issued.has(message) {
@@ -103,6 +114,18 @@ pub spec fn Timeline.has_same_start(self, earlier: Timeline) -> Bool {
   identical(@model, earlier.model)
     and @origin == earlier.origin
     and @first_arrivals == earlier.first_arrivals
+}
+
+pub spec fn Timeline.released_count(self) -> Int { @history.size - @done.size }
+
+// It has yet to run this event, or has run it and not undone it.
+pub spec fn Timeline.keeps(self, event: Event) -> Bool {
+  @pending.has(event) or any step in @history { step.event == event }
+}
+
+// It made this event, and hasn't undone its cause.
+pub spec fn Timeline.stands_by(self, event: Event) -> Bool {
+  @began_with(event) or is_caused_by(event, @history)
 }
 
 pub spec fn Timeline.began_with(self, event: Event) -> Bool {
@@ -165,7 +188,7 @@ pub spec fn Timeline.has(self, event: Event) -> Bool {
 pub fn Timeline.new(model: Model, origin: Size, arrivals: [Arrival]) -> Timeline {
   claim identical(result.model, model) and result.origin == origin
   claim result.first_arrivals == arrivals and result.history.is_empty()
-  claim identical(result.received, result.issued)
+  claim identical(result.received, result.issued) and result.released_before == 0
   claim every message: Message {
     result.issued.has(message) == (message.kind is :event and result.began_with(message.event))
   }
@@ -195,8 +218,8 @@ fn new_event(edit last_serial: Size, origin: Size, arrival: Arrival) -> Event {
 }
 
 // A station that has had no arrival is still as it began.
-fn Timeline.state_of(self, station: Size) -> StationState {
-  @states.get(station) else StationState {}
+fn state_of(states: Map<Size, StationState>, station: Size) -> StationState {
+  states.get(station) else StationState {}
 }
 
 // The time of the next event to run.
@@ -246,7 +269,7 @@ pub fn Timeline.run_next(edit self, model: Model) -> Step? {
   claim if result is some(step) { step.visit == model.visit(step.saved, step.event.arrival) }
 
   event = (try @pending.pop_first()).key
-  saved = @state_of(event.arrival.station)
+  saved = state_of(@states, event.arrival.station)
   visit = model.visit(saved, event.arrival)
   caused: Event? = if model.next_arrival(visit) is some(next) {
     new_event(edit @last_serial, @origin, next)
@@ -266,7 +289,7 @@ pub fn Timeline.run_next(edit self, model: Model) -> Step? {
 // Takes a message, which may come only once. Returns the steps that it undid, the latest first.
 // It's for the caller to cancel the events that those caused.
 pub fn Timeline.receive(edit self, message: Message) -> List<Step> {
-  proved require not @received.has(message)
+  proved require not @received.has(message), message.event.time() >= @released_before
 
   // A message touches no event but its own. The others may have to be run again, but none is lost.
   claim every other: Event {
@@ -302,6 +325,8 @@ pub fn Timeline.receive(edit self, message: Message) -> List<Step> {
 }
 
 fn Timeline.add(edit self, event: Event) -> List<Step> {
+  proved require not @received.has(event.notice()), event.time() >= @released_before
+
   if @awaits(event) {
     @received = proof_only(@received.with_key(event.notice()))
     _ = @canceled_early.swap_remove(event)
@@ -315,6 +340,8 @@ fn Timeline.add(edit self, event: Event) -> List<Step> {
 }
 
 fn Timeline.cancel(edit self, event: Event) -> List<Step> {
+  proved require not @received.has(event.cancellation()), event.time() >= @released_before
+
   if not @holds(event) {
     @received = proof_only(@received.with_key(event.cancellation()))
     @canceled_early.add(event)
@@ -358,6 +385,9 @@ fn Timeline.rewind_to(edit self, event: Event) -> List<Step> {
 
 // Gives up the steps before this time, in order, and with them the means to undo them.
 pub fn Timeline.release_before(edit self, time: Time) -> List<Step> {
+  proved require @released_before <= time <= @next_time()
+  claim @released_before == time
+
   // Exactly the steps before the time are released.
   claim old @done == result + @done
   claim every step in result { step.event.time() < time }
@@ -367,5 +397,6 @@ pub fn Timeline.release_before(edit self, time: Time) -> List<Step> {
   count = @done.partition_point(step => step.event.time() < time)
   released = copy @done[..count]
   @done.remove_range(0, count)
+  @released_before = proof_only(time)
   released
 }

@@ -65,6 +65,7 @@ pub type Worker {
 }
   claim @outbox.from == @id and @timeline.origin == @id and @id < @layout.workers
   claim @layout.is_share(@timeline.model, @id, @timeline.first_arrivals)
+  claim @timeline.released_before == @settled
   // A letter goes to the worker that owns its event's station.
   claim every message: Message {
     if @outbox.posted.get(message) is some(letter) {
@@ -100,6 +101,11 @@ pub spec fn Worker.can_obey(self, message: Message) -> Bool {
 // It has posted this message, or handed it to its own timeline.
 pub spec fn Worker.has_sent(self, message: Message) -> Bool {
   @outbox.posted.has(message) or (message.event.origin == @id and @timeline.received.has(message))
+}
+
+// It will send this message again and again, until it has a receipt.
+pub spec fn Worker.is_sending(self, message: Message) -> Bool {
+  @outbox.posted.get(message) is some(id) and @outbox.unconfirmed.get(id) == message
 }
 
 pub spec fn Worker.owes_nothing(self) -> Bool {
@@ -247,7 +253,9 @@ pub fn Worker.run_next(edit self, model: Model, window: Time? = none) -> Bool {
 
 // Returns true if the message has to cross the network.
 fn Worker.send(edit self, message: Message) -> Bool {
-  proved require message.event.origin == @id, not @has_sent(message)
+  proved require message.event.origin == @id,
+    not @has_sent(message),
+    message.event.time() >= @settled
   claim @has_heard_nothing(old self)
   claim @has_only_worked(old self) and @stays_clear(old self, message.event.time())
   claim every other: Message {
@@ -283,7 +291,8 @@ pub fn Worker.due_letters(edit self, now: Tick, timeout: Tick) -> List<Letter> {
 // Even a repeat gets a receipt, since the first one may have been lost.
 pub fn Worker.receive_letter(edit self, letter: Letter) -> (Receipt, Effect) {
   proved require @owes_nothing()
-  proved require @inbox.has(letter.id.from, letter.id.number) or @can_obey(letter.message)
+  proved require @inbox.has(letter.id.from, letter.id.number)
+    or (@can_obey(letter.message) and letter.message.event.time() >= @settled)
   claim @stays_clear(old self, letter.message.event.time())
   claim @outbox.has_only_posted(old @outbox)
 
@@ -302,7 +311,7 @@ pub fn Worker.receive_letter(edit self, letter: Letter) -> (Receipt, Effect) {
 }
 
 fn Worker.obey(edit self, message: Message) -> Effect {
-  proved require @owes_nothing(), @can_obey(message)
+  proved require @owes_nothing(), @can_obey(message), message.event.time() >= @settled
   claim @owes_nothing() and @has_only_sent(old self) and @has_obeyed(old self, message)
   claim @has_only_worked(old self) and @stays_clear(old self, message.event.time())
 
@@ -315,7 +324,7 @@ fn Worker.obey(edit self, message: Message) -> Effect {
 
 // Returns how many of the cancellations are for other workers.
 fn Worker.cancel_effects_of(edit self, undone: [Step]) -> Size {
-  proved require have_own_effects(undone)
+  proved require have_own_effects(undone), every step in undone { step.event.time() >= @settled }
   proved require every step in undone {
     if step.caused is some(effect) {
       effect.origin == @id and not @has_sent(effect.cancellation())
@@ -367,6 +376,8 @@ pub fn Worker.receive_receipt(edit self, receipt: Receipt) {
 // Returns the answer, and the steps that the poll's news has settled, whose states are now
 // released.
 pub fn Worker.receive_poll(edit self, poll: Poll) -> (Report, List<Step>) {
+  proved require @is_clear_before(max(@settled, poll.settled))
+
   // It releases all the states from before the settled time, and no others.
   claim @settled >= poll.settled and old @timeline.done == result.1 + @timeline.done
   claim every step in result.1 { step.event.time() < @settled }
