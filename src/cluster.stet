@@ -1,11 +1,14 @@
 // All the nodes together. Each method lets one node take one step, and returns the packets that it
 // sends. The caller plays the network, and may deliver those in any order, any number of times.
-part safety, delivery
+part safety, delivery, settled
 
+import ./history {
+  has_arrival, is_due, is_history, is_in_order, is_served_after, same_visits_leave_same_state,
+}
 import ./mail { Letter, LetterId, Tick }
-import ./model { Model, Time }
+import ./model { Arrival, Model, Time, Visit, job_begins_once }
 import ./rounds { Coordinator, Poll, Report }
-import ./timeline { Event, Message, Step }
+import ./timeline { Event, Message, Step, state_by_visits }
 import ./worker { Effect, Receipt, Worker, share_out }
 
 pub type Packet = letter(Letter) | receipt(Receipt) | poll(Poll) | report(Report)
@@ -26,6 +29,7 @@ pub type Cluster {
   pub readonly sent: ProofOnly<SpecSet<Packet>> = proof_only(SpecSet<Packet>()),
   pub readonly model: ProofOnly<Model>,
 }
+  claim @workers.size >= 1
   // Every worker runs the same model, from first to last.
   claim every worker in @workers { identical(worker.timeline.model, @model) }
   claim every method { identical(@model, old @model) }

@@ -111,3 +111,11 @@ proof fn sent_is_received(workers: [Worker], sender: Int, message: Message) {
   prove 0 <= owner < workers.size
   prove agree(workers[sender], workers[owner])
 }
+
+proof fn same_layout(workers: [Worker], a: Int, b: Int) {
+  require all_agree(workers), 0 <= a < workers.size, 0 <= b < workers.size
+  claim workers[a].layout == workers[b].layout and workers[a].layout.workers == workers.size
+
+  unfold all_agree(workers)
+  prove agree(workers[a], workers[b])
+}

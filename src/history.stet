@@ -92,3 +92,28 @@ proof fn next_is_matched(model: Model, a: [Visit], b: [Visit], before: Int, at: 
   prove is_due(model, b, a[at].arrival)
   prove has_arrival(b, a[at].arrival)
 }
+
+// A station's state depends only on the visits that were made there.
+pub proof fn same_visits_leave_same_state(a: [Visit], b: [Visit], station: Int) {
+  require is_in_order(a), is_in_order(b)
+  require every visit in a {
+    if visit.arrival.station == station { b.has(visit) }
+  }
+
+  require every visit in b {
+    if visit.arrival.station == station { a.has(visit) }
+  }
+
+  decreases a.size + b.size
+  claim served_by(a, station) == served_by(b, station)
+    and free_after(a, station) == free_after(b, station)
+
+  if a.last() is some(last) and last.arrival.station != station {
+    same_visits_leave_same_state(a[..a.size - 1], b, station)
+  } else if b.last() is some(last) and last.arrival.station != station {
+    same_visits_leave_same_state(a, b[..b.size - 1], station)
+  } else if a.size > 0 and b.size > 0 {
+    prove a[a.size - 1] == b[b.size - 1]
+    same_visits_leave_same_state(a[..a.size - 1], b[..b.size - 1], station)
+  }
+}

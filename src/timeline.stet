@@ -1,6 +1,7 @@
 // One worker's events: those that it has run and could still undo, and those that it has yet to
 // run.
 import sorted { SortedMap }
+import ./history
 import ./model { Arrival, Model, StationState, Time, Visit }
 
 // Later than any event, since those all come before their model's `until`.
@@ -171,6 +172,18 @@ spec fn free_after(steps: [Step], station: Int) -> Int {
   last = steps.last() else return 0
   if last.event.arrival.station == station { return last.visit.leaves }
   free_after(steps[..steps.size - 1], station)
+}
+
+pub proof fn state_by_visits(steps: [Step], station: Int) {
+  decreases steps.size
+
+  spec visits = steps.map(step => step.visit)
+  claim served_by(steps, station) == history.served_by(visits, station)
+  claim free_after(steps, station) == history.free_after(visits, station)
+
+  if steps.size == 0 { return }
+  state_by_visits(steps[..steps.size - 1], station)
+  prove visits[..steps.size - 1] == steps[..steps.size - 1].map(step => step.visit)
 }
 
 // No step from before this time has been undone since `earlier`.
