@@ -20,6 +20,10 @@ pub type News =
   | released(worker: Size, before: Time, List<Step>)
   | round_over(round: Size, settled: Time)
 
+pub spec fn News.released_steps(self) -> [Step] {
+  if self is :released(_, _, steps) { steps } else { [] }
+}
+
 pub data Delivery { reply: Packet?, news: News }
 
 pub type Cluster {
@@ -49,6 +53,8 @@ pub type Cluster {
   }
   // No worker takes more to be settled than is.
   claim every worker in @workers { worker.settled <= @coordinator.settled }
+  // Only a poll releases steps.
+  claim every method except [deliver, deliver_poll] { @has_just_released(old self, []) }
   // The claims above follow from these three, which are defined in safety.stet.
   claim are_in_step(@workers, @coordinator)
   claim every packet: Packet {
@@ -101,6 +107,7 @@ pub spec fn Cluster.has_sent(self, packets: [Packet]) -> Bool {
 
 pub fn Cluster.new(model: Model, workers: Size) -> Cluster {
   require workers >= 1
+  claim identical(result.model, model) and every visit: Visit { not result.has_released(visit) }
 
   shares = share_out(model, workers)
   proof agree_at_first(shares)
@@ -142,6 +149,7 @@ pub fn Cluster.deliver(edit self, packet: Packet) -> Delivery {
   proved require @sent.has(packet)
   claim @sent.has_all(old @sent)
   claim if result.reply is some(reply) { @sent.has(reply) }
+  claim @has_just_released(old self, result.news.released_steps())
 
   match packet {
     :letter(letter) => @deliver_letter(letter)
@@ -203,11 +211,13 @@ fn Cluster.deliver_receipt(edit self, receipt: Receipt) -> Delivery {
 
 fn Cluster.deliver_poll(edit self, poll: Poll) -> Delivery {
   proved require @sent.has(:poll(poll))
+  claim @has_just_released(old self, result.news.released_steps())
 
   spec before = @workers
   (report, steps) = @workers[poll.to].receive_poll(poll)
   proof agree_after_work(before, @workers, poll.to)
   @sent = proof_only(@sent.with_key(:report(report)))
+  proof releases_are_new(old self, self, poll.to, steps)
   Delivery { reply: :report(report), news: :released(poll.to, @workers[poll.to].settled, steps) }
 }
 
@@ -220,6 +230,9 @@ fn Cluster.deliver_report(edit self, report: Report) -> Delivery {
 
 // Every worker has released all of its steps before this time.
 pub fn Cluster.released_before(self) -> Time {
+  claim every worker in @workers { result <= worker.settled }
+  claim any worker in @workers { result == worker.settled }
+
   slowest = @workers.min_by(worker => worker.settled) else panic("there's at least one worker")
   slowest.settled
 }

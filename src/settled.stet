@@ -38,7 +38,7 @@ pub spec fn lists_settled(cluster: Cluster, visits: [Visit], before: Int) -> Boo
 }
 
 // No arrival is settled twice, at one worker or at two.
-pub proof fn settled_once(cluster: Cluster, a: Step, b: Step) {
+proof fn settled_once(cluster: Cluster, a: Step, b: Step) {
   require is_settled(cluster, a), is_settled(cluster, b), a.event.arrival == b.event.arrival
   claim a == b
 
@@ -46,7 +46,7 @@ pub proof fn settled_once(cluster: Cluster, a: Step, b: Step) {
   has_cause(cluster, a)
 }
 
-pub spec fn is_settled(cluster: Cluster, step: Step) -> Bool {
+spec fn is_settled(cluster: Cluster, step: Step) -> Bool {
   step.event.time() < cluster.coordinator.settled
     and any worker in cluster.workers { worker.timeline.history.has(step) }
 }
@@ -235,4 +235,72 @@ proof fn is_served_in_turn(cluster: Cluster, visits: [Visit], before: Int, at: I
       state_by_visits(steps[..place], station)
     }
   }
+}
+
+pub spec fn Cluster.has_released(self, visit: Visit) -> Bool {
+  any worker in @workers { worker.timeline.has_released(visit) }
+}
+
+// Since `earlier`, its workers have released these steps and no others, each for a new arrival.
+pub spec fn Cluster.has_just_released(self, earlier: Cluster, steps: [Step]) -> Bool {
+  @workers.size == earlier.workers.size
+    and (every id, worker in @workers { worker.settled >= earlier.workers[id].settled })
+    and (every visit: Visit {
+      @has_released(visit)
+        == (earlier.has_released(visit) or any step in steps { step.visit == visit })
+    })
+    and (every j in 0..steps.size {
+      every i in 0..j { steps[i].visit.arrival != steps[j].visit.arrival }
+    })
+    and every step in steps {
+      (any worker in earlier.workers { step.event.time() >= worker.settled })
+        and every visit: Visit {
+          if earlier.has_released(visit) { visit.arrival != step.visit.arrival }
+        }
+    }
+}
+
+proof fn releases_are_new(before: Cluster, after: Cluster, id: Int, steps: [Step]) {
+  require differ_only_at(before.workers, after.workers, id)
+  require after.workers[id].timeline.has_just_released(before.workers[id].timeline, steps)
+  claim after.has_just_released(before, steps)
+
+  prove every step in steps { is_settled(after, step) }
+  prove every j in 0..steps.size {
+    every i in 0..j { steps[i].visit.arrival != steps[j].visit.arrival }
+  } by {
+    if steps[i].visit.arrival == steps[j].visit.arrival { settled_once(after, steps[i], steps[j]) }
+  }
+
+  prove every step in steps {
+    every other in 0..before.workers.size {
+      every visit: Visit {
+        if before.workers[other].timeline.has_released(visit) {
+          visit.arrival != step.visit.arrival
+        }
+      }
+    }
+  } by {
+    prove after.workers[other].timeline.has_released(visit)
+    history = after.workers[other].timeline.history
+    if history.find_where(each => each.visit == visit) is some(at)
+        and visit.arrival == step.visit.arrival {
+      one_owner(after, id, step, other, history[at])
+    }
+  }
+}
+
+// Put in order, the visits that have been released before a time that every worker knows to be
+// settled are the model's history.
+pub proof fn released_are_history(cluster: Cluster, visits: [Visit], before: Int) {
+  require is_in_order(visits), every worker in cluster.workers { before <= worker.settled }
+  require every visit: Visit {
+    visits.has(visit) == (cluster.has_released(visit) and visit.arrival.time < before)
+  }
+
+  claim is_history(cluster.model, visits, before) and before <= cluster.coordinator.settled
+
+  prove before <= cluster.workers[0].settled
+
+  settled_visits_are_history(cluster, visits, before)
 }

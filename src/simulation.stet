@@ -1,7 +1,9 @@
 // Drives a cluster over the simulated network, a tick at a time, and says what happens.
 import random
-import ./cluster { Cluster, News }
+import ./cluster { Cluster, News, Packet, released_are_history }
+import ./history { is_history }
 import ./mail { Tick }
+import ./merge { Merge }
 import ./model { Model, Time, Visit }
 import ./network { Faults, Network, Ticks, Traffic }
 import ./timeline { Message, end_of_time }
@@ -41,25 +43,17 @@ type Simulation {
   cluster: Cluster,
   network: Network,
   dice: random.Rng,
-  history: History = History {},
+  merge: Merge,
   totals: Totals = Totals {},
 }
   claim @network.carries_only(@cluster.sent)
   claim every method { identical(@cluster.model, old @cluster.model) }
-
-// Merges the workers' released visits into one history. It stands outside the network, like someone
-// who reads each worker's log, and no node hears from it.
-type History { waiting: Heap<Visit> = Heap(), complete_before: Time = 0 }
-
-fn comes_first(a: Visit, b: Visit) -> Bool { a.arrival < b.arrival }
-
-fn History.add(edit self, visit: Visit) { @waiting.push(visit, comes_first) }
-
-// Takes the next visit, unless some worker could still release an earlier one.
-fn History.next(edit self) -> Visit? {
-  if (try @waiting.peek()).arrival.time >= @complete_before { return none }
-  @waiting.pop(comes_first)
-}
+  // The merge has been given each visit that a worker has released, and no other.
+  claim every visit: Visit { @merge.has(visit) == @cluster.has_released(visit) }
+  claim every worker in @cluster.workers { @merge.complete_before <= worker.settled }
+  // What it has given out is settled, and is the model's history so far.
+  claim @merge.complete_before <= @cluster.coordinator.settled
+  claim is_history(@cluster.model, @merge.taken, @merge.complete_before)
 
 // Runs until everything is settled, and every worker knows it.
 pub fn run(model: Model, setup: Setup, tell: fn(Tick, Happening)) -> Totals {
@@ -68,9 +62,10 @@ pub fn run(model: Model, setup: Setup, tell: fn(Tick, Happening)) -> Totals {
     cluster: Cluster.new(model, setup.workers),
     network: Network.new(setup.faults, setup.workers, random.stream(setup.seed, 0)),
     dice: random.stream(setup.seed, 1),
+    merge: Merge.new(),
   }
 
-  while simulation.history.complete_before < end_of_time {
+  while simulation.merge.complete_before < end_of_time {
     for happening in simulation.tick(model) { tell(simulation.network.now, happening) }
   }
 
@@ -83,13 +78,11 @@ fn Simulation.tick(edit self, model: Model) -> List<Happening> {
   var happenings = List<Happening>()
   @network.tick()
   while @network.next_landed() is some(packet) {
-    delivery = @cluster.deliver(packet)
-    if delivery.reply is some(reply) { @network.send(reply) }
-    if @record(delivery.news) is some(happening) { happenings.push(happening) }
+    news = @deliver(packet)
+    if @record(news) is some(happening) { happenings.push(happening) }
   }
 
-  @history.complete_before = @cluster.released_before()
-  while @history.next() is some(visit) { happenings.push(:event(visit)) }
+  for visit in @take_settled() { happenings.push(:event(visit)) }
 
   for worker in 0..@setup.workers { @work(worker, model) }
   if @network.now % @setup.period == 0 {
@@ -99,6 +92,35 @@ fn Simulation.tick(edit self, model: Model) -> List<Happening> {
   held = @cluster.workers.sum(worker => worker.timeline.done.size)
   @totals.most_states_held = max(@totals.most_states_held, held)
   happenings
+}
+
+fn Simulation.deliver(edit self, packet: Packet) -> News {
+  proved require @cluster.sent.has(packet)
+
+  spec before = @cluster
+  delivery = @cluster.deliver(packet)
+  if delivery.reply is some(reply) { @network.send(reply) }
+  if delivery.news is :released(_, _, steps) {
+    for at, step in steps {
+      invariant every visit: Visit {
+        @merge.has(visit)
+          == (before.has_released(visit) or any each in steps[..at] { each.visit == visit })
+      }
+
+      @merge.add(step.visit)
+    }
+  }
+
+  delivery.news
+}
+
+// The next visits of the history: those before the time that every worker knows to be settled.
+fn Simulation.take_settled(edit self) -> List<Visit> {
+  claim @merge.taken == old @merge.taken + result
+
+  visits = @merge.take_before(@cluster.released_before())
+  proof released_are_history(@cluster, @merge.taken, @merge.complete_before)
+  visits
 }
 
 fn Simulation.work(edit self, worker: Size, model: Model) {
@@ -126,7 +148,6 @@ fn Simulation.record(edit self, news: News) -> Happening? {
     :received(_, _, :repeat | :in_time) | :nothing => none
     :released(worker, before, steps) => {
       if steps.is_empty() { return none }
-      for step in steps { @history.add(step.visit) }
       @totals.states_released += steps.size
       :released(worker, before, steps.size)
     }

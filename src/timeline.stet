@@ -61,7 +61,7 @@ pub type Timeline {
   claim @pending.is_valid()
   claim every step in @history { step.follows(@model) }
   claim every method { @has_same_start(old self) }
-  claim every method except [release_before] { @released_before == old @released_before }
+  claim every method except [release_before] { @has_same_releases(old self) }
   // Events have been run in order, and none has been skipped.
   claim every j in 0..@history.size {
     every i in 0..j { @history[i].event < @history[j].event }
@@ -117,7 +117,31 @@ pub spec fn Timeline.has_same_start(self, earlier: Timeline) -> Bool {
     and @first_arrivals == earlier.first_arrivals
 }
 
-pub spec fn Timeline.released_count(self) -> Int { @history.size - @done.size }
+spec fn Timeline.released_count(self) -> Int { @history.size - @done.size }
+
+pub spec fn Timeline.has_released(self, visit: Visit) -> Bool {
+  visit.arrival.time < @released_before and any step in @history { step.visit == visit }
+}
+
+pub spec fn Timeline.has_same_releases(self, earlier: Timeline) -> Bool {
+  @released_before == earlier.released_before
+    and every visit: Visit { @has_released(visit) == earlier.has_released(visit) }
+}
+
+// Since `earlier`, it has released these steps, and no others.
+pub spec fn Timeline.has_just_released(self, earlier: Timeline, steps: [Step]) -> Bool {
+  @released_before >= earlier.released_before
+    and (every step in steps {
+      earlier.released_before <= step.event.time() < @released_before and @history.has(step)
+    })
+    and (every j in 0..steps.size {
+      every i in 0..j { steps[i].event < steps[j].event }
+    })
+    and every visit: Visit {
+      @has_released(visit)
+        == (earlier.has_released(visit) or any step in steps { step.visit == visit })
+    }
+}
 
 // It has yet to run this event, or has run it and not undone it.
 pub spec fn Timeline.keeps(self, event: Event) -> Bool {
@@ -399,7 +423,7 @@ fn Timeline.rewind_to(edit self, event: Event) -> List<Step> {
 // Gives up the steps before this time, in order, and with them the means to undo them.
 pub fn Timeline.release_before(edit self, time: Time) -> List<Step> {
   proved require @released_before <= time <= @next_time()
-  claim @released_before == time
+  claim @released_before == time and @has_just_released(old self, result)
 
   // Exactly the steps before the time are released.
   claim old @done == result + @done

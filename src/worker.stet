@@ -87,6 +87,7 @@ pub type Worker {
   // The settled time that a worker knows never moves backward.
   claim every method { @settled >= old @settled }
   claim every method { @timeline.has_same_start(old @timeline) }
+  claim every method except [receive_poll] { @timeline.has_same_releases(old @timeline) }
 
 pub spec fn Worker.owns(self, arrival: Arrival) -> Bool { @layout.owner_of(arrival.station) == @id }
 
@@ -382,7 +383,7 @@ pub fn Worker.receive_poll(edit self, poll: Poll) -> (Report, List<Step>) {
   claim @settled >= poll.settled and old @timeline.done == result.1 + @timeline.done
   claim every step in result.1 { step.event.time() < @settled }
   claim every step in @timeline.done { step.event.time() >= @settled }
-  claim @has_heard_nothing(old self)
+  claim @timeline.has_just_released(old @timeline, result.1) and @has_heard_nothing(old self)
 
   @report_in(poll.round)
   @settled = max(@settled, poll.settled)  // An old poll may come after a newer one.
