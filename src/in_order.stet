@@ -3,6 +3,7 @@ import ./history {
   are_served_in_turn, free_after, has_arrival, is_due, is_history, is_in_order, served_by,
 }
 import ./model { Arrival, Model, StationState, Visit }
+import ./timeline { end_of_time }
 
 pub type Run {
   pub readonly model: read Model,
@@ -45,7 +46,7 @@ pub fn Run.next(edit self) -> Visit? {
   claim if result is some(visit) {
     @visits == old @visits + [visit]
   } else {
-    @visits == old @visits and is_history(@model, @visits, @model.until)
+    @visits == old @visits and is_history(@model, @visits, end_of_time)
   }
 
   arrival = try @arrivals.pop(comes_first)

@@ -4,7 +4,18 @@ import ./model { Model, Time, Visit }
 import ./simulation { Happening, Totals }
 import ./timeline { Message, end_of_time }
 
+pub spec fn shows(line: [u8], model: Model, visit: Visit) -> Bool {
+  opaque
+
+  line == event(model, visit).bytes
+}
+
+// No other kind of line begins with the same letter.
+pub spec fn is_event(line: [u8]) -> Bool { line.first() == 'e' }
+
 pub fn event(model: Model, visit: Visit) -> Text {
+  claim is_event(result)
+
   arrival = visit.arrival
   destination = if visit.next is some(next) {
     "for {model.stations[next].name}"
@@ -17,6 +28,12 @@ pub fn event(model: Model, visit: Visit) -> Text {
 }
 
 pub fn happening(model: Model, tick: Tick, what: Happening) -> Text {
+  claim if what is :event(visit) {
+    is_event(result) and shows(result, model, visit)
+  } else {
+    not is_event(result)
+  }
+
   match what {
     :event(visit) => event(model, visit)
     :rollback(worker, cause, undone, cancellations_sent) => {
@@ -50,6 +67,8 @@ fn moment(time: Time) -> Text {
 }
 
 pub fn summary(totals: Totals) -> List<Text> {
+  claim every line in result { not is_event(line) }
+
   Totals { events_run, events_undone, traffic, .. } = totals
   [
     "total     ticks {totals.ticks}, rounds {totals.rounds}, rollbacks {totals.rollbacks}",

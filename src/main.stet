@@ -5,8 +5,9 @@ import ./history { is_history }
 import ./in_order
 import ./lines
 import ./model { Model, Time, Visit }
+import ./timeline { end_of_time }
 import ./network { Faults, Loss, Percent, Ticks }
-import ./simulation { Setup, Speed, WorkerCount }
+import ./simulation { Setup, Simulation, Speed, WorkerCount, events_in }
 
 // Runs a queueing model on optimistic workers, over a faulty simulated network. Prints the settled
 // history, the rollbacks, the rounds and the saved states that are released.
@@ -36,14 +37,23 @@ fn read_model(file: cli.FileOrDash) -> Model {
   Model.parse(io.reader_or_stdin(file.path()).read_all())
 }
 
-// All that's been printed is one line for each of these visits, in their order.
+// The `event` lines that have been printed are one for each of these visits, in their order.
 spec fn has_printed(model: Model, visits: [Visit]) -> Bool {
-  Console.print.calls.size == visits.size
-    and every at, visit in visits { Console.print.calls[at].args.t == lines.event(model, visit) }
+  printed = Console.print.calls.filter(call => lines.is_event(call.args.t))
+  printed.size == visits.size
+    and every at, visit in visits { lines.shows(printed[at].args.t, model, visit) }
+}
+
+// Returns the history that it printed, for the proof.
+fn print_run(model: Model, options: Options) -> ProofOnly<List<Visit>> {
+  claim is_history(model, result, end_of_time) and has_printed(model, result)
+
+  if options.in_order { return print_in_order(model) }
+  simulate_and_print(model, options.setup(), only_history: options.history)
 }
 
 fn print_in_order(model: Model) -> ProofOnly<List<Visit>> {
-  claim is_history(model, result, model.until) and has_printed(model, result)
+  claim is_history(model, result, end_of_time) and has_printed(model, result)
 
   var run = in_order.Run.new(model)
   while run.next() is some(visit) {
@@ -55,15 +65,33 @@ fn print_in_order(model: Model) -> ProofOnly<List<Visit>> {
   run.visits
 }
 
-fn simulate_and_print(model: Model, setup: Setup, only_history: Bool) {
-  totals = simulation.run(model, setup, (tick, happening) => {
-    if not only_history or happening is :event(_) {
-      Console.print(lines.happening(model, tick, happening))
-    }
-  })
+fn simulate_and_print(model: Model, setup: Setup, only_history: Bool) -> ProofOnly<List<Visit>> {
+  claim is_history(model, result, end_of_time) and has_printed(model, result)
 
-  if only_history { return }
-  for line in lines.summary(totals) { Console.print(line) }
+  var run = Simulation.new(model, setup)
+  while not run.is_over() {
+    invariant run.runs(model) and has_printed(model, run.told())
+
+    spec earlier = run.told()
+    happenings = run.tick(model)
+    for at, happening in happenings {
+      invariant has_printed(model, earlier + events_in(happenings[..at]))
+
+      if not only_history or happening is :event(_) {
+        Console.print(lines.happening(model, run.now(), happening))
+      }
+    }
+  }
+
+  if not only_history {
+    for line in lines.summary(run.totals()) {
+      invariant has_printed(model, run.told())
+
+      Console.print(line)
+    }
+  }
+
+  proof_only(run.told())
 }
 
 fn main() -> u8 {
@@ -72,11 +100,6 @@ fn main() -> u8 {
     return io.report(2, "settle: {system.unquoted_line("{e}")}")
   }
 
-  if options.in_order {
-    _ = print_in_order(model)
-  } else {
-    simulate_and_print(model, options.setup(), only_history: options.history)
-  }
-
+  _ = print_run(model, options)
   0
 }

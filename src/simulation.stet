@@ -38,13 +38,13 @@ pub data Totals {
   traffic: Traffic = Traffic {},
 }
 
-type Simulation {
+pub type Simulation {
   setup: Setup,
   cluster: Cluster,
   network: Network,
   dice: random.Rng,
   merge: Merge,
-  totals: Totals = Totals {},
+  counts: Totals = Totals {},
 }
   claim @network.carries_only(@cluster.sent)
   claim every method { identical(@cluster.model, old @cluster.model) }
@@ -55,25 +55,43 @@ type Simulation {
   claim @merge.complete_before <= @cluster.coordinator.settled
   claim is_history(@cluster.model, @merge.taken, @merge.complete_before)
 
-// Runs until everything is settled, and every worker knows it.
-pub fn run(model: Model, setup: Setup, tell: fn(Tick, Happening)) -> Totals {
-  var simulation = Simulation {
+pub spec fn Simulation.runs(self, model: Model) -> Bool { identical(@cluster.model, model) }
+
+// The visits of all the `event`s that it has told.
+pub spec fn Simulation.told(self) -> [Visit] { @merge.taken }
+
+pub spec fn events_in(happenings: [Happening]) -> [Visit] {
+  happenings.flat_map(happening => if happening is :event(visit) { [visit] } else { [] })
+}
+
+pub fn Simulation.new(model: Model, setup: Setup) -> Simulation {
+  claim result.runs(model) and result.told().is_empty()
+
+  Simulation {
     setup,
     cluster: Cluster.new(model, setup.workers),
     network: Network.new(setup.faults, setup.workers, random.stream(setup.seed, 0)),
     dice: random.stream(setup.seed, 1),
     merge: Merge.new(),
   }
-
-  while simulation.merge.complete_before < end_of_time {
-    for happening in simulation.tick(model) { tell(simulation.network.now, happening) }
-  }
-
-  Totals { ..simulation.totals, ticks: simulation.network.now, traffic: simulation.network.traffic }
 }
 
-fn Simulation.tick(edit self, model: Model) -> List<Happening> {
-  proved require identical(model, @cluster.model)
+// Whether everything is settled, and every worker knows it.
+pub fn Simulation.is_over(self) -> Bool {
+  claim if result { is_history(@cluster.model, @told(), end_of_time) }
+
+  @merge.complete_before == end_of_time
+}
+
+pub fn Simulation.now(self) -> Tick { @network.now }
+
+pub fn Simulation.totals(self) -> Totals {
+  Totals { ..@counts, ticks: @network.now, traffic: @network.traffic }
+}
+
+pub fn Simulation.tick(edit self, model: Model) -> List<Happening> {
+  proved require @runs(model)
+  claim @told() == (old self).told() + events_in(result)
 
   var happenings = List<Happening>()
   @network.tick()
@@ -82,7 +100,12 @@ fn Simulation.tick(edit self, model: Model) -> List<Happening> {
     if @record(news) is some(happening) { happenings.push(happening) }
   }
 
-  for visit in @take_settled() { happenings.push(:event(visit)) }
+  visits = @take_settled()
+  for at, visit in visits {
+    invariant events_in(happenings) == visits[..at]
+
+    happenings.push(:event(visit))
+  }
 
   for worker in 0..@setup.workers { @work(worker, model) }
   if @network.now % @setup.period == 0 {
@@ -90,7 +113,7 @@ fn Simulation.tick(edit self, model: Model) -> List<Happening> {
   }
 
   held = @cluster.workers.sum(worker => worker.timeline.done.size)
-  @totals.most_states_held = max(@totals.most_states_held, held)
+  @counts.most_states_held = max(@counts.most_states_held, held)
   happenings
 }
 
@@ -124,11 +147,11 @@ fn Simulation.take_settled(edit self) -> List<Visit> {
 }
 
 fn Simulation.work(edit self, worker: Size, model: Model) {
-  proved require identical(model, @cluster.model)
+  proved require @runs(model)
 
   for _ in 0..@dice.between(0, @setup.speed) {
     if not @cluster.run_next(worker, model, @setup.window) { break }
-    @totals.events_run += 1
+    @counts.events_run += 1
   }
 
   for packet in @cluster.due_letters(worker, @network.now, timeout: @network.round_trip()) {
@@ -138,21 +161,23 @@ fn Simulation.work(edit self, worker: Size, model: Model) {
 
 // Counts what a delivery did, and returns it if it's worth telling.
 fn Simulation.record(edit self, news: News) -> Happening? {
+  claim result is not some(:event(_))
+
   match news {
     :received(worker, message, :rollback(undone, cancellations_sent)) => {
-      @totals.rollbacks += 1
-      @totals.events_undone += undone
+      @counts.rollbacks += 1
+      @counts.events_undone += undone
       :rollback(worker, message, undone, cancellations_sent)
     }
     :received(worker, message, :canceled_early) => :canceled_early(worker, message)
     :received(_, _, :repeat | :in_time) | :nothing => none
     :released(worker, before, steps) => {
       if steps.is_empty() { return none }
-      @totals.states_released += steps.size
+      @counts.states_released += steps.size
       :released(worker, before, steps.size)
     }
     :round_over(round, settled) => {
-      @totals.rounds += 1
+      @counts.rounds += 1
       :round_over(round, settled)
     }
   }

@@ -1,10 +1,19 @@
 import ./network { Percent }
 import ./samples { Sample, parse, plain_history, workshop }
 
+fn run(model: Model, setup: Setup, tell: fn(Happening)) -> Totals {
+  var simulation = Simulation.new(model, setup)
+  while not simulation.is_over() {
+    for happening in simulation.tick(model) { tell(happening) }
+  }
+
+  simulation.totals()
+}
+
 // Checks the rules from just what a run tells.
 fn check(model: Model, setup: Setup) -> Totals {
   var history = List<Visit>(), settled = 0, released = 0
-  totals = run(model, setup, (_, happening) => match happening {
+  totals = run(model, setup, happening => match happening {
     :event(visit) => {
       expect visit.arrival.time < settled
       history.push(visit)
@@ -87,7 +96,7 @@ test "the largest numbers that a model may have don't overflow" {
     """)
 
   var last_leaves = 0
-  _ = run(model, Setup { ..usual, seed, window: Int.max_value() }, (_, happening) => {
+  _ = run(model, Setup { ..usual, seed, window: Int.max_value() }, happening => {
     if happening is :event(visit) { last_leaves = visit.leaves }
   })
 
