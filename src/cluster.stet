@@ -68,6 +68,18 @@ pub proof fn undelivered_is_unsettled(cluster: Cluster, letter: Letter) {
   claim letter.message.event.time() >= cluster.coordinator.settled
 }
 
+// Nor is a message delivered just because an inbox has taken its number. Each event or cancellation
+// that has been made for a settled time, sent yet or not, has reached the timeline that it's for.
+pub proof fn settled_messages_were_obeyed(cluster: Cluster, maker: Size, message: Message) {
+  require maker < cluster.workers.size, cluster.workers[maker].timeline.issued.has(message)
+  require message.event.time() < cluster.coordinator.settled
+
+  spec owner = cluster.workers[maker].layout.owner_of(message.event.arrival.station)
+  claim cluster.workers.get(owner) is some(keeper) and keeper.timeline.received.has(message)
+
+  sent_is_received(cluster.workers, maker, message)
+}
+
 // A cancellation removes exactly its own event, from one worker to another. An event that's kept
 // anywhere is at its station's owner, and is one whose cause hasn't been undone, unless its
 // cancellation is still on its way.

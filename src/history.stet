@@ -50,6 +50,38 @@ pub spec fn has_arrival(visits: [Visit], arrival: Arrival) -> Bool {
   any visit in visits { visit.arrival == arrival }
 }
 
+// What the rules above are for: a station never has two jobs at once, never starts one before it
+// has come, and serves them in the order that they came.
+pub proof fn stations_are_fair(
+  model: Model,
+  visits: [Visit],
+  before: Int,
+  first: Int,
+  second: Int,
+) {
+  require is_history(model, visits, before), 0 <= first < second < visits.size
+  require visits[first].arrival.station == visits[second].arrival.station
+  claim visits[first].arrival.time
+    <= visits[first].starts
+    < visits[first].leaves
+    <= visits[second].starts
+
+  prove is_served_after(model, visits[first], visits[..first])
+  prove is_served_after(model, visits[second], visits[..second])
+
+  stays_busy(model, visits, first, second)
+}
+
+proof fn stays_busy(model: Model, visits: [Visit], at: Int, count: Int) {
+  require are_served_in_turn(model, visits), 0 <= at < count <= visits.size
+  decreases count
+  claim free_after(visits[..count], visits[at].arrival.station) >= visits[at].leaves
+
+  if at == count - 1 { return }
+  stays_busy(model, visits, at, count - 1)
+  prove is_served_after(model, visits[count - 1], visits[..count - 1])
+}
+
 // A model has only one history.
 pub proof fn histories_agree(model: Model, a: [Visit], b: [Visit], before: Int) {
   require is_history(model, a, before), is_history(model, b, before)

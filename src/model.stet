@@ -100,7 +100,9 @@ spec fn Model.jobs_before(self, position: Int) -> Int {
 pub spec fn Model.serves(self, visit: Visit, served: Int, free_at: Int) -> Bool {
   opaque
 
-  claim if result { visit.leaves > visit.arrival.time }
+  claim if result {
+    visit.leaves > visit.starts >= max(visit.arrival.time, free_at)
+  }
 
   visit.starts == max(visit.arrival.time, free_at)
     and visit.leaves > visit.starts
