@@ -29,12 +29,18 @@ pub type Outbox {
   claim every message: Message {
     if @posted.get(message) is some(id) { id.from == @from and id.number < @count_to(id.to) }
   }
+  // A letter is never forgotten: until it's confirmed, it's waiting to be sent or sent again.
+  claim every id, _ in @unconfirmed { @unsent.has(id) or is_to_be_retried(id, @retries.items()) }
   // No letter carries two messages.
   claim every a: Message {
     every b: Message {
       if @posted.has(a) and @posted.get(a) == @posted.get(b) { a == b }
     }
   }
+
+spec fn is_to_be_retried(id: LetterId, retries: [Retry]) -> Bool {
+  any retry in retries { retry.id == id }
+}
 
 // How many letters it has ever posted to this worker.
 pub spec fn Outbox.count_to(self, to: Size) -> Int { @posted_to.get(to) else 0 }
@@ -99,11 +105,17 @@ pub fn Outbox.due_letters(edit self, now: Tick, timeout: Tick) -> List<Letter> {
 
   var due = replace(edit @unsent, []), letters = List<Letter>()
   while @retries.first() is some(retry) and retry.due <= now {
+    invariant every id, _ in @unconfirmed { due.has(id) or is_to_be_retried(id, @retries.items()) }
+
     due.push(retry.id)
     @retries.pop_front()
   }
 
-  for id in due {
+  for at, id in due {
+    invariant every each, _ in @unconfirmed {
+      due[at..].has(each) or is_to_be_retried(each, @retries.items())
+    }
+
     message = @unconfirmed.get(id) else continue
     letters.push(Letter { id, message })
     @retries.push_back(Retry { due: now + timeout, id })

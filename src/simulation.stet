@@ -79,6 +79,9 @@ pub fn Simulation.new(model: Model, setup: Setup) -> Simulation {
 // Whether everything is settled, and every worker knows it.
 pub fn Simulation.is_over(self) -> Bool {
   claim if result { is_history(@cluster.model, @told(), end_of_time) }
+  claim if result {
+    every worker in @cluster.workers { worker.timeline.done.is_empty() }
+  }
 
   @merge.complete_before == end_of_time
 }

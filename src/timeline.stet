@@ -352,6 +352,10 @@ pub fn Timeline.receive(edit self, message: Message) -> List<Step> {
   // Nothing from before the message's time is undone, and all that's undone is returned.
   claim old @done == @done + result.reversed()
   claim every step in result { step.event.time() >= message.event.time() }
+  claim every step in result {
+    every kept in @done { kept.event.time() <= step.event.time() }
+  }
+
   claim @keeps_past(old self, message.event.time())
   claim @next_time() >= min((old self).next_time(), message.event.time())
 

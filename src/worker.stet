@@ -257,7 +257,8 @@ fn Worker.send(edit self, message: Message) -> Bool {
   proved require message.event.origin == @id,
     not @has_sent(message),
     message.event.time() >= @settled
-  claim @has_heard_nothing(old self)
+  proved require every step in @timeline.done { step.event.time() < message.event.time() }
+  claim @timeline.done == old @timeline.done and @has_heard_nothing(old self)
   claim @has_only_worked(old self) and @stays_clear(old self, message.event.time())
   claim every other: Message {
     @has_sent(other) == ((old self).has_sent(other) or other == message)
@@ -274,6 +275,7 @@ fn Worker.send(edit self, message: Message) -> Bool {
   }
 
   undone = @timeline.receive(message)
+  prove undone.is_empty()  // So the panic below is never reached.
   if not undone.is_empty() {
     panic("an event comes after its cause, so it can't have run yet")
   }
@@ -325,6 +327,10 @@ fn Worker.obey(edit self, message: Message) -> Effect {
 
 // Returns how many of the cancellations are for other workers.
 fn Worker.cancel_effects_of(edit self, undone: [Step]) -> Size {
+  proved require every step in undone {
+    every kept in @timeline.done { kept.event.time() <= step.event.time() }
+  }
+
   proved require have_own_effects(undone), every step in undone { step.event.time() >= @settled }
   proved require every step in undone {
     if step.caused is some(effect) {
@@ -351,6 +357,7 @@ fn Worker.cancel_effects_of(edit self, undone: [Step]) -> Size {
 
   var sent: Size = 0
   for at, step in undone {
+    invariant @timeline.done == old @timeline.done
     invariant every message: Message {
       @has_sent(message)
         == ((old self).has_sent(message)
