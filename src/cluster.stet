@@ -151,8 +151,14 @@ pub fn Cluster.due_letters(edit self, worker: Size, now: Tick, timeout: Tick) ->
 pub fn Cluster.poll(edit self) -> List<Packet> {
   claim @has_sent(result) and @sent.has_all(old @sent)
 
+  spec (round_before, sent_before) = (@coordinator.round, @sent)
   packets = @coordinator.poll().map(poll => Packet.poll(poll))
   @sent = proof_only(@sent.union(SpecSet.of(packets)))
+
+  // Either the round is the same and there's no new receipt, or nobody has reported in it yet.
+  proof pins_hold(@workers, @workers, round_before, sent_before, @sent)
+  prove @coordinator.round == round_before
+    or every worker in @workers { worker.round < @coordinator.round }
   packets
 }
 
@@ -228,6 +234,7 @@ fn Cluster.deliver_poll(edit self, poll: Poll) -> Delivery {
   spec before = @workers
   (report, steps) = @workers[poll.to].receive_poll(poll)
   proof agree_after_work(before, @workers, poll.to)
+  proof report_covers(before, @workers, poll.to, @coordinator.round, @sent, report)
   @sent = proof_only(@sent.with_key(:report(report)))
   proof releases_are_new(old self, self, poll.to, steps)
   Delivery { reply: :report(report), news: :released(poll.to, @workers[poll.to].settled, steps) }

@@ -102,3 +102,44 @@ proof fn pins_hold(
     if is_pinned(id, before, round, sent_before) { is_pinned(id, after, round, sent_after) }
   }
 }
+
+// A worker that reports counts all that it has open, so the round can settle nothing new.
+proof fn report_covers(
+  before: [Worker],
+  after: [Worker],
+  id: Int,
+  round: Int,
+  sent_before: SpecSet<Packet>,
+  report: Report,
+) {
+  require differ_only_at(before, after, id), reports_cover_all(before, round, sent_before)
+  require before[id].round <= after[id].round <= round
+  require identical(after[id].outbox, before[id].outbox),
+    after[id].timeline.next_time() == before[id].timeline.next_time()
+  require if after[id].round == before[id].round {
+    after[id].reported == before[id].reported
+  } else {
+    every time: Time {
+      after[id].is_clear_before(time) == (time <= after[id].reported)
+    }
+  }
+
+  spec sent_after = sent_before.with_key(:report(report))
+  claim reports_cover_all(after, round, sent_after)
+
+  prove every letter: LetterId {
+    if is_pinned(letter, before, round, sent_before) { is_pinned(letter, after, round, sent_after) }
+  }
+
+  prove every time: Time {
+    every other in 0..after.size {
+      if allows(after[other], time, after, round, sent_after) {
+        allows(before[other], time, before, round, sent_before)
+      }
+    }
+  }
+
+  prove every time: Time {
+    if may_settle(time, after, round, sent_after) { may_settle(time, before, round, sent_before) }
+  }
+}
