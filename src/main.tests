@@ -74,6 +74,21 @@ test "a run repeats exactly, and each option changes the run but not the history
   })
 }
 
+// These totals were recorded, so they only notice a change, such as an option that's passed on
+// wrongly.
+test "a run with every option is as it was" with scenarios {
+  with_tool(() => {
+    pace = "--workers 5 --speed 3 --window 9 --period 7"
+    faults = "--loss 30 --repeats 40 --delay 6 --outage 11 --seed 8"
+    expect run_command("workshop.json {pace} {faults}").stdout.lines().last_items(4) == [
+      "total     ticks 232, rounds 7, rollbacks 1",
+      "total     events run 21, undone 1, settled 20",
+      "total     states released 20, most held at once 11",
+      "total     packets sent 240, lost 78, repeated 54",
+    ]
+  })
+}
+
 test "the model's own seed changes the history" with scenarios {
   with_tool(() => {
     reseeded = workshop_source.replace(`"seed": 1`, `"seed": 2`).utf8_lossy()

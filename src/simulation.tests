@@ -87,6 +87,16 @@ test "several workers do roll back, and one alone never does" {
   expect check(workshop(), Setup { ..usual, workers: 1 }).rollbacks == 0
 }
 
+test "the seed decides both the faults and the workers' pace" {
+  // With no jobs, only the faults can differ. With no faults, only the pace can.
+  (model, faults) = each(
+    (parse(`{"until": 5, "stations": []}`), Faults { ..rough, loss: 80 }),
+    (workshop(), Faults { loss: 0, repeats: 0, delay: 1, outage: none }),
+  )
+  expect check(model, Setup { ..usual, faults, seed: 1 })
+    != check(model, Setup { ..usual, faults, seed: 2 })
+}
+
 test "the largest numbers that a model may have don't overflow" {
   seed = each(Int.min_value(), Int.max_value())
   model = parse("""
