@@ -89,8 +89,6 @@ pub proof fn only_wanted_events_are_kept(cluster: Cluster, keeper: Size, event: 
   claim cluster.workers.get(event.origin) is some(maker)
     and (maker.timeline.stands_by(event) or maker.is_sending(event.cancellation()))
 
-  prove cluster.workers[keeper].timeline.received.has(event.notice())
-
   received_was_sent(cluster.workers, keeper, event.notice())
   if cluster.workers[event.origin].has_sent(event.cancellation()) {
     sent_is_received(cluster.workers, event.origin, event.cancellation())
@@ -106,7 +104,6 @@ pub proof fn wanted_events_are_kept(cluster: Cluster, maker: Size, event: Event)
   claim cluster.workers.get(owner) is some(keeper)
     and (keeper.timeline.keeps(event) or cluster.workers[maker].is_sending(event.notice()))
 
-  prove event.stands_in(cluster.workers[maker].timeline.issued)
   sent_is_received(cluster.workers, maker, event.notice())
   if cluster.workers[owner].timeline.received.has(event.cancellation()) {
     received_was_sent(cluster.workers, owner, event.cancellation())
@@ -155,8 +152,10 @@ pub fn Cluster.poll(edit self) -> List<Packet> {
   packets = @coordinator.poll().map(poll => Packet.poll(poll))
   @sent = proof_only(@sent.union(SpecSet.of(packets)))
 
-  // Either the round is the same and there's no new receipt, or nobody has reported in it yet.
+  // If the round is the same, no new receipt has been sent.
   proof pins_hold(@workers, @workers, round_before, sent_before, @sent)
+
+  // If it's a new one, nobody has reported in it yet.
   prove @coordinator.round == round_before
     or every worker in @workers { worker.round < @coordinator.round }
   packets

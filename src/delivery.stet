@@ -67,7 +67,6 @@ proof fn letter_is_new(workers: [Worker], letter: Letter) {
   claim letter.id.to < workers.size and workers[letter.id.to].can_obey(letter.message)
 
   unfold all_agree(workers)
-  prove agree(workers[letter.id.from], workers[letter.id.to])
 }
 
 proof fn agree_after_letter(before: [Worker], after: [Worker], letter: Letter) {
@@ -95,9 +94,6 @@ proof fn received_was_sent(workers: [Worker], receiver: Int, message: Message) {
   claim workers.get(message.event.origin) is some(sender)
     and sender.has_sent(message)
     and sender.layout == workers[receiver].layout
-
-  unfold all_agree(workers)
-  prove agree(workers[message.event.origin], workers[receiver])
 }
 
 proof fn sent_is_received(workers: [Worker], sender: Int, message: Message) {
@@ -106,16 +102,9 @@ proof fn sent_is_received(workers: [Worker], sender: Int, message: Message) {
   spec owner = workers[sender].layout.owner_of(message.event.arrival.station)
   claim workers.get(owner) is some(receiver)
     and (receiver.timeline.received.has(message) or workers[sender].is_sending(message))
-
-  unfold all_agree(workers)
-  prove 0 <= owner < workers.size
-  prove agree(workers[sender], workers[owner])
 }
 
 proof fn same_layout(workers: [Worker], a: Int, b: Int) {
   require all_agree(workers), 0 <= a < workers.size, 0 <= b < workers.size
   claim workers[a].layout == workers[b].layout and workers[a].layout.workers == workers.size
-
-  unfold all_agree(workers)
-  prove agree(workers[a], workers[b])
 }

@@ -66,9 +66,6 @@ pub proof fn stations_are_fair(
     < visits[first].leaves
     <= visits[second].starts
 
-  prove is_served_after(model, visits[first], visits[..first])
-  prove is_served_after(model, visits[second], visits[..second])
-
   stays_busy(model, visits, first, second)
 }
 
@@ -79,7 +76,6 @@ proof fn stays_busy(model: Model, visits: [Visit], at: Int, count: Int) {
 
   if at == count - 1 { return }
   stays_busy(model, visits, at, count - 1)
-  prove is_served_after(model, visits[count - 1], visits[..count - 1])
 }
 
 // A model has only one history.
@@ -89,8 +85,6 @@ pub proof fn histories_agree(model: Model, a: [Visit], b: [Visit], before: Int) 
 
   count = min(a.size, b.size)
   starts_agree(model, a, b, before, count)
-  if count < a.size { next_is_matched(model, a, b, before, count) }
-  if count < b.size { next_is_matched(model, b, a, before, count) }
 }
 
 proof fn starts_agree(model: Model, a: [Visit], b: [Visit], before: Int, count: Int) {
@@ -102,27 +96,12 @@ proof fn starts_agree(model: Model, a: [Visit], b: [Visit], before: Int, count: 
   if count == 0 { return }
   at = count - 1
   starts_agree(model, a, b, before, at)
-  next_is_matched(model, a, b, before, at)
-  next_is_matched(model, b, a, before, at)
+
+  // The next arrival of each has an earlier cause, so it's due in the other too.
+  prove is_due(model, b, a[at].arrival) and is_due(model, a, b[at].arrival)
+
+  // Neither can skip it, and the same arrival at the same state makes the same visit.
   prove a[at].arrival == b[at].arrival
-  prove is_served_after(model, a[at], a[..at]) and is_served_after(model, b[at], a[..at])
-  prove a[at] == b[at]
-}
-
-// Where two histories agree so far, the next arrival of one is due in the other too.
-proof fn next_is_matched(model: Model, a: [Visit], b: [Visit], before: Int, at: Int) {
-  require is_history(model, a, before), is_history(model, b, before)
-  require 0 <= at < a.size, at <= b.size, a[..at] == b[..at]
-  claim at < b.size and b[at].arrival <= a[at].arrival
-
-  prove every i in 0..at { a[i] == b[i] }
-  prove every i in 0..a.size { a[i].leaves > a[i].arrival.time }
-  prove every i in 0..a.size {
-    if model.leads_to(a[i], a[at].arrival) { i < at and model.leads_to(b[i], a[at].arrival) }
-  }
-
-  prove is_due(model, b, a[at].arrival)
-  prove has_arrival(b, a[at].arrival)
 }
 
 // A station's state depends only on the visits that were made there.
@@ -145,7 +124,6 @@ pub proof fn same_visits_leave_same_state(a: [Visit], b: [Visit], station: Int) 
   } else if b.last() is some(last) and last.arrival.station != station {
     same_visits_leave_same_state(a, b[..b.size - 1], station)
   } else if a.size > 0 and b.size > 0 {
-    prove a[a.size - 1] == b[b.size - 1]
     same_visits_leave_same_state(a[..a.size - 1], b[..b.size - 1], station)
   }
 }

@@ -84,11 +84,7 @@ fn simulate_and_print(model: Model, setup: Setup, only_history: Bool) -> ProofOn
   }
 
   if not only_history {
-    for line in lines.summary(run.totals()) {
-      invariant has_printed(model, run.told())
-
-      Console.print(line)
-    }
+    for line in lines.summary(run.totals()) { Console.print(line) }
   }
 
   proof_only(run.told())

@@ -53,12 +53,7 @@ pub fn Merge.take_before(edit self, time: Time) -> List<Visit> {
 
   @complete_before = time
   var visits = List<Visit>()
-  while @next() is some(visit) {
-    invariant @taken == old @taken + visits and @complete_before == time
-    invariant every each: Visit { @has(each) == (old self).has(each) }
-
-    visits.push(visit)
-  }
+  while @next() is some(visit) { visits.push(visit) }
 
   visits
 }
@@ -73,11 +68,9 @@ fn Merge.next(edit self) -> Visit? {
       and every visit in @waiting.items() { visit.arrival.time >= @complete_before }
   }
 
-  proof heap_root_is_minimum(@waiting.items(), comes_first)
   if (try @waiting.peek()).arrival.time >= @complete_before { return none }
   visit = try @waiting.pop(comes_first)
   prove @waiting.items().count(other => other.arrival == visit.arrival) == 0
-  prove every other in @waiting.items() { visit.arrival < other.arrival }
   @taken = proof_only(@taken + [visit])
   visit
 }

@@ -138,8 +138,4 @@ proof fn report_covers(
       }
     }
   }
-
-  prove every time: Time {
-    if may_settle(time, after, round, sent_after) { may_settle(time, before, round, sent_before) }
-  }
 }

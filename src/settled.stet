@@ -43,7 +43,6 @@ proof fn settled_once(cluster: Cluster, a: Step, b: Step) {
   claim a == b
 
   one_place_at_a_time(cluster, a, b)
-  has_cause(cluster, a)
 }
 
 spec fn is_settled(cluster: Cluster, step: Step) -> Bool {
@@ -79,7 +78,6 @@ proof fn has_cause(cluster: Cluster, step: Step) {
 
   only_wanted_events_are_kept(cluster, keeper_of(cluster, step), step.event)
   maker = cluster.workers[step.event.origin]
-  prove maker.timeline.stands_by(step.event)
   unfold maker.layout.is_share(maker.timeline.model, maker.id, maker.timeline.first_arrivals)
 }
 
@@ -168,9 +166,6 @@ proof fn wanted_has_run(cluster: Cluster, maker: Int, event: Event) {
   claim any visit: Visit { visit.arrival == event.arrival and cluster.has_made(visit) }
 
   wanted_events_are_kept(cluster, maker, event)
-  keeper = cluster.workers[cluster.workers[maker].layout.owner_of(event.arrival.station)]
-  prove keeper.timeline.keeps(event) and keeper.timeline.next_time() > event.time()
-  prove any step in keeper.timeline.history { step.event == event and cluster.has_made(step.visit) }
 }
 
 proof fn due_has_come(cluster: Cluster, visits: [Visit], before: Int, arrival: Arrival) {
@@ -182,13 +177,9 @@ proof fn due_has_come(cluster: Cluster, visits: [Visit], before: Int, arrival: A
   if arrival.time >= before { return }
   if cluster.model.begins_with(arrival) {
     first = cluster.workers[0]
-    unfold first.layout.is_share(first.timeline.model, first.id, first.timeline.first_arrivals)
-    same_layout(cluster.workers, 0, 0)
     owner = first.layout.owner_of(arrival.station)
     same_layout(cluster.workers, 0, owner)
     maker = cluster.workers[owner]
-    unfold maker.layout.is_share(maker.timeline.model, maker.id, maker.timeline.first_arrivals)
-    prove maker.timeline.first_arrivals.has(arrival)
     if maker.timeline.first_arrivals.find(arrival) is some(at) {
       wanted_has_run(cluster, owner, Event { arrival, origin: owner, serial: at + 1 })
     }
@@ -265,7 +256,6 @@ proof fn releases_are_new(before: Cluster, after: Cluster, id: Int, steps: [Step
   require after.workers[id].timeline.has_just_released(before.workers[id].timeline, steps)
   claim after.has_just_released(before, steps)
 
-  prove every step in steps { is_settled(after, step) }
   prove every j in 0..steps.size {
     every i in 0..j { steps[i].visit.arrival != steps[j].visit.arrival }
   } by {
@@ -281,7 +271,6 @@ proof fn releases_are_new(before: Cluster, after: Cluster, id: Int, steps: [Step
       }
     }
   } by {
-    prove after.workers[other].timeline.has_released(visit)
     history = after.workers[other].timeline.history
     if history.find_where(each => each.visit == visit) is some(at)
         and visit.arrival == step.visit.arrival {
@@ -299,8 +288,6 @@ pub proof fn released_are_history(cluster: Cluster, visits: [Visit], before: Int
   }
 
   claim is_history(cluster.model, visits, before) and before <= cluster.coordinator.settled
-
-  prove before <= cluster.workers[0].settled
 
   settled_visits_are_history(cluster, visits, before)
 }

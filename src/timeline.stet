@@ -207,7 +207,6 @@ pub proof fn state_by_visits(steps: [Step], station: Int) {
 
   if steps.size == 0 { return }
   state_by_visits(steps[..steps.size - 1], station)
-  prove visits[..steps.size - 1] == steps[..steps.size - 1].map(step => step.visit)
 }
 
 // No step from before this time has been undone since `earlier`.
@@ -234,10 +233,6 @@ pub fn Timeline.new(model: Model, origin: Size, arrivals: [Arrival]) -> Timeline
   for at, arrival in arrivals {
     invariant timeline.first_arrivals == arrivals[..at] and timeline.last_serial == at
     invariant identical(timeline.received, timeline.issued)
-    invariant every message: Message {
-      timeline.issued.has(message)
-        == (message.kind is :event and timeline.began_with(message.event))
-    }
 
     event = new_event(edit timeline.last_serial, origin, arrival)
     _ = timeline.pending.put(event, ())
