@@ -21,6 +21,8 @@
 ## Other rules that a user would notice
 - Jobs are numbered from 0 in the order of their stations. Of arrivals at the same time, the lower
   job goes first.
+- Besides its own settings, a station's draws depend only on the model's seed, its place in the file
+  and how many jobs it has served.
 - A job that arrives before `until` is in the history even if it leaves later.
 - A service time is 1 to 10^9, a station starts with at most 10^9 jobs, and `until` is at most 10^18,
   so that times can't overflow. A station's name is one ASCII word, and an unknown field is refused.

@@ -36,19 +36,22 @@ of the settled time. The exit code is 2 for a bad option or model.
 
 A station serves one job at a time, in the order that they came, for a random time from `min` to
 `max`. The job then goes to a random one of `next`, or leaves if there's none. Repeat a name to make
-it likelier. `jobs` are waiting at time 0, and nothing arrives at `until` or later. The history
-depends on this file alone.
+it likelier. `jobs` are waiting at time 0, and nothing arrives at `until` or later. `seed`, which
+is 1 if it's left out, decides the random choices, so the history depends on this file alone.
 
 ## How it works
 
 | In src/ | |
 |-|-|
 | model, in_order | The queueing rules, and the plain run on one worker |
+| history | What a model's history is, and why it has only one |
 | timeline | One worker's events: running, saving state, rewinding and canceling |
 | mail | Retries and receipts, so that each message is obeyed once |
 | worker, rounds | The rules of a worker and of the coordinator |
-| cluster, safety | All the nodes together, and why the settled time is safe |
-| network, simulation | The faults, and the loop that drives it all |
+| timeline_terms, worker_terms | The terms that the claims about those use |
+| cluster | All the nodes together |
+| safety, delivery, settled | Why the settled time is safe, each message comes once, and the settled steps are the history |
+| network, simulation, merge | The faults, the ticks that drive it all, and one history from the workers' released steps |
 
 In a round, each worker reports the earliest time among its waiting events and its messages that
 have no receipt yet. The least report is the settled time. A receipt says which round its sender has
@@ -57,31 +60,48 @@ between two reports.
 
 ## What's proved
 
+**The settled history equals the run in order.** A model has only one history: its first jobs come,
+each station serves its jobs one at a time in the order that they came, each visit leads to the
+job's next arrival, and nothing else happens. With or without `--in-order`, a run that ends has
+printed one `event` line for each visit of that history, in order, and no other. After every tick,
+the events that a simulation has given out are that history up to a settled time.
+
 For any number of workers, and any loss, repetition, delay or order of packets:
 
 - The settled time never moves backward, at the coordinator or at any worker.
-- It never passes an undelivered event or cancellation, or an event that a worker has yet to run.
-- Nothing before it is ever undone, and only states from before it are released.
-- A message that comes again changes nothing in a worker's events.
+- It never passes an event that a worker has yet to run, or an event or a cancellation that hasn't
+  reached the timeline that it's for.
+- Nothing before it is ever undone, and only states from before it are released. A run that ends
+  has released them all.
+- A cancellation removes exactly its own event, even if it comes first. An event whose cause stands
+  is at its station's owner, or on its way there. One whose cause was undone is nowhere, unless its
+  cancellation is still on its way.
+- No two events share an identity. A worker sends each event that it causes, and a cancellation for
+  each one whose cause it undoes, and no other message. No timeline gets a message twice.
+- A letter stays in line to be sent again until it's confirmed.
+- A worker runs its events in order, its messages to itself cause no rollback, and a rollback leaves
+  each station just as the remaining events left it.
 
-For one worker's timeline:
+### Where the proofs stop
 
-- A cancellation removes its own event and no other. If it comes first, it waits, and that event
-  alone is dropped when it comes.
-- The events that it could still undo were run in order, and a rollback leaves each station just as
-  the remaining events left it.
-
-These are about steps that don't panic. That a worker's message to itself causes no rollback is
-checked on every call, as are indexes and arithmetic.
+- They say nothing of a step that panics, and don't show that a run ends. Indexes and arithmetic
+  that the compiler can't prove safe are checked at run time.
+- They begin with the model as it was read, and end with the calls that print. An `event` line is
+  whatever `lines.event` makes of its visit.
+- They take the random draws as given. Of a draw, it's proved only that the service time is in its
+  range, and that the route is one of the station's if it has any.
 
 ## What's only tested
 
-- **The settled history equals the run in order.** It's compared with a separate simulator that has
-  real queues, on generated models and faults, and with `--in-order` on a model of 5,000 stations.
-- A worker hands each new message to its timeline, cancels all that its undone events caused, and
-  never gives two events the same identity.
-- Every run ends, with every saved state released.
-- Reading the model, the rates of the faults, and merging and printing the output.
+- Every run ends. That's tried on generated models and faults, and against a hostile network.
+- A model is read as it's written, and a faulty one is refused.
+- The draws are fair, and differ with the model's seed and with the station.
+- Each fault comes as often as asked and touches every kind of packet, and an outage cuts off just
+  one worker.
+- The options, the wording of every line, and all that's in the lines other than `event`.
+
+The history is also compared with a separate simulator that has real queues and makes its own draws,
+which would show a slip in the definition above, and with `--in-order` on a model of 5,000 stations.
 
 The largest run so far had 100,000 stations, 64 workers and 9.8 million settled events, and took
 about a minute and 170 MB. The workers are simulated on one core, so `--in-order` is faster: 7 s.
