@@ -204,7 +204,9 @@ proof fn is_served_in_turn(cluster: Cluster, visits: [Visit], before: Int, at: I
       prove every j in 0..=place {
         every i in 0..j { steps[i].visit.arrival < steps[j].visit.arrival }
       } by {
-        settled_once(cluster, steps[i], steps[j])
+        if steps[i].event.arrival == steps[j].event.arrival {
+          settled_once(cluster, steps[i], steps[j])
+        }
       }
 
       prove every i in 0..place { visits[..at].has(steps[i].visit) } by {
