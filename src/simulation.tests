@@ -1,5 +1,5 @@
 import ./network { Percent }
-import ./samples { Sample, parse, plain_history, workshop }
+import ./samples { Sample, parse, plain_history, workshop, workshop_source }
 
 fn run(model: Model, setup: Setup, tell: fn(Happening)) -> Totals {
   var simulation = Simulation.new(model, setup)
@@ -111,4 +111,18 @@ test "the largest numbers that a model may have don't overflow" {
   })
 
   expect last_leaves == 21_000_000_000
+}
+
+test "a run ends soon after its last job has left, however late the model's end is" {
+  model = parse(workshop_source.replace(`"until": 20`, `"until": 1000000000000000000`))
+  setup = each(Setup { ..usual, speed: 100 }, Setup { ..usual, speed: 100, window: 100 })
+  var events = 0
+  _ = run(model, setup, happening => match happening {
+    :event(_) => events += 1
+    // The last job leaves before time 100.
+    :round_over(_, time) => expect time < 10_000 or time == end_of_time
+    else => {}
+  })
+
+  expect events == 55
 }
