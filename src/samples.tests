@@ -12,18 +12,35 @@ pub data StationSample { jobs: Few, shortest: Few, spread: Few, next: Routes }
 
 pub data Sample { until: Until, seed: Int, stations: StationSamples }
 
-pub fn Sample.model(self) -> Model {
+pub fn Sample.model(self) -> Model { model_of(@until, @seed, @entries(other_routes: [])) }
+
+// The same stations, in a model with no end in sight, where each also has a way out. A last job
+// comes by long after the others have left.
+pub fn Sample.open_model(self) -> Model {
+  others: List<Text> = [
+    `{"name": "late", "jobs": 1, "service": {"min": 1000000000, "max": 1000000000}, "next": ["out"]}`,
+    `{"name": "out", "service": {"min": 1, "max": 1}}`,
+  ]
+  model_of(1_000_000_000_000_000_000, @seed, @entries(other_routes: [`"out"`]) + others)
+}
+
+fn Sample.entries(self, other_routes: List<Text>) -> List<Text> {
   var entries = List<Text>()
   for position, station in @stations {
     shortest = 1 + station.shortest
     service = "\{\"min\": {shortest}, \"max\": {shortest + station.spread}}"
-    next = station.next.map(route => "\"s{Int(route) % @stations.size}\"").join(",")
+    routes = station.next.map(route => "\"s{Int(route) % @stations.size}\"")
+    next = (routes + other_routes).join(",")
     entries.push(
       "\{\"name\": \"s{position}\", \"jobs\": {station.jobs}, \"service\": {service}, \"next\": [{next}]}"
     )
   }
 
-  parse("\{\"until\": {@until}, \"seed\": {@seed}, \"stations\": [{entries.join(",")}]}")
+  entries
+}
+
+fn model_of(until: Int, seed: Int, entries: [Text]) -> Model {
+  parse("\{\"until\": {until}, \"seed\": {seed}, \"stations\": [{entries.join(",")}]}")
 }
 
 pub fn parse(source: [u8]) -> Model {

@@ -53,17 +53,14 @@ data SmallSetup {
   seed: Int,
 }
 
-test "the settled history is that of one worker" (sample: Sample, small: SmallSetup) {
-  SmallSetup { workers, speed, window, period, loss, repeats, delay, outage, seed } = small
+fn SmallSetup.setup(self) -> Setup {
+  SmallSetup { workers, speed, window, period, loss, repeats, delay, outage, seed } = self
   faults = Faults { loss, repeats, delay, outage: outage.map(length => Ticks(length)) }
-  _ = check(sample.model(), Setup {
-    workers,
-    speed,
-    window: window.map(limit => Time(limit)),
-    period,
-    faults,
-    seed,
-  })
+  Setup { workers, speed, window: window.map(limit => Time(limit)), period, faults, seed }
+}
+
+test "the settled history is that of one worker" (sample: Sample, small: SmallSetup) {
+  _ = check(sample.model(), small.setup())
 }
 
 const rough = Faults { loss: 20, repeats: 20, delay: 8, outage: 30 }
@@ -125,4 +122,28 @@ test "a run ends soon after its last job has left, however late the model's end 
   })
 
   expect events == 55
+}
+
+// The settled time only stops at an event or at a mistake. So if it keeps creeping on while no
+// event is settled, the run is feeding on its own mistakes, and will take as long as the gap is
+// wide.
+test "a stretch of time with no events is soon crossed" (sample: Sample, small: SmallSetup) {
+  // Mistakes are commonest where workers are fast, and nothing holds them back.
+  setup = Setup {
+    ..small.setup(),
+    workers: small.workers + 2,
+    speed: 4 * small.speed,
+    window: none,
+  }
+
+  var settled = 0, moves_since_event = 0
+  _ = run(sample.open_model(), setup, happening => match happening {
+    :event(_) => moves_since_event = 0
+    :round_over(_, time) => {
+      if time > settled { moves_since_event += 1 }
+      settled = time
+      expect moves_since_event < 300
+    }
+    else => {}
+  })
 }
