@@ -17,6 +17,7 @@
    the settled time.
 5. A cancellation removes exactly its own event, even if it arrives first.
 6. As long as some packets get through, the run ends, with every saved state released.
+7. A stretch of the model's time in which nothing happens is soon crossed, however long it is.
 
 ## Other rules that a user would notice
 - Jobs are numbered from 0 in the order of their stations. Of arrivals at the same time, the lower
@@ -30,6 +31,9 @@
   still answer every round.
 - A rollback rewinds the whole worker, and not just the one station. Its cancellations go out at once,
   even for an event that it will send again unchanged.
+- A worker turns wary if it has undone over 100 events since it last released a state, and the settled
+  time moves on without releasing another. It then runs nothing past the settled time until it does
+  release one.
 - A rollback's line counts only the cancellations that go to other workers.
 - "Settled up to time T" leaves T itself open. A worker hears of it in the next round's poll.
 - An event is printed once every worker has heard that it's settled.

@@ -58,6 +58,10 @@ have no receipt yet. The least report is the settled time. A receipt says which 
 reported in, and a worker that's behind reports before it takes the receipt. So no message slips
 between two reports.
 
+An event that was sent by mistake can go round and round the stations, just ahead of its
+cancellation. So a worker that keeps undoing its work, and has none of it settled, stops running
+ahead until some is. That lets the cancellation catch up.
+
 ## What's proved
 
 **The settled history equals the run in order.** A model has only one history: its first jobs come,
@@ -94,6 +98,7 @@ For any number of workers, and any loss, repetition, delay or order of packets:
 ## What's only tested
 
 - Every run ends. That's tried on generated models and faults, and against a hostile network.
+- A stretch of time with no events is soon crossed, so `until` can be far past the last job.
 - A model is read as it's written, and a faulty one is refused.
 - The draws are fair, and differ with the model's seed and with the station.
 - Each fault comes as often as asked and touches every kind of packet, and an outage cuts off just

@@ -33,6 +33,12 @@ pub type Effect =
   | canceled_early  // It was an event whose cancellation had come first.
   | rollback(undone: Size, cancellations_sent: Size)
 
+// An event that was sent by mistake can stay ahead of its cancellation, and cause more mistakes,
+// for as long as workers run it on trust. So a worker turns wary if the settled time moves on
+// without any of its steps, once it has undone more than this many. An ordinary run undoes far
+// fewer.
+const patience = 100
+
 pub type Worker {
   pub readonly id: Size,
   pub readonly layout: Layout,
@@ -42,6 +48,8 @@ pub type Worker {
   pub readonly round: Size = 0,     // The last round that it has reported in.
   pub readonly reported: Time = 0,  // What it reported then.
   pub readonly settled: Time = 0,   // The latest settled time that it has heard of.
+  undone_since_release: Size = 0,
+  is_wary: Bool = false,  // It doesn't run ahead, until one of its steps is settled.
 }
   claim @outbox.from == @id and @timeline.origin == @id and @id < @layout.workers
   claim @layout.is_share(@timeline.model, @id, @timeline.first_arrivals)
@@ -114,13 +122,17 @@ pub fn share_out(model: Model, count: Size) -> List<Worker> {
 }
 
 // Runs the earliest event that this worker knows of. Returns false if there's none, or if it's more
-// than `window` past the settled time. The earliest event of all is never held back for good, since
-// the rounds bring the settled time right up to it.
+// than `window` past the settled time, or past it at all while the worker is wary. The earliest
+// event of all is never held back for good, since the rounds bring the settled time right up to it.
 pub fn Worker.run_next(edit self, model: Model, window: Time? = none) -> Bool {
   proved require identical(model, @timeline.model), @owes_nothing()
   claim @has_only_worked(old self) and @stays_clear(old self, end_of_time)
   claim @has_heard_nothing(old self)
 
+  // An event at the settled time is always run.
+  claim if (old @timeline).next_time() <= @settled < end_of_time { result }
+
+  if @is_wary and @timeline.next_time() > @settled { return false }
   if window is some(limit) and @timeline.next_time() - @settled > limit { return false }
   step = @timeline.run_next(model) else return false
   if step.caused is some(event) { _ = @send(Message { kind: :event, event }) }
@@ -185,6 +197,7 @@ pub fn Worker.receive_letter(edit self, letter: Letter) -> (Receipt, Effect) {
 
   is_new = @inbox.accept(letter.id.from, letter.id.number)
   effect: Effect = if is_new { @obey(letter.message) } else { :repeat }
+  if effect is :rollback(undone, _) { @undone_since_release += undone }
   (Receipt { letter: letter.id, round: @round }, effect)
 }
 
@@ -268,8 +281,11 @@ pub fn Worker.receive_poll(edit self, poll: Poll) -> (Report, List<Step>) {
   claim @timeline.has_just_released(old @timeline, result.1) and @has_heard_nothing(old self)
 
   @report_in(poll.round)
-  @settled = max(@settled, poll.settled)  // An old poll may come after a newer one.
+  has_moved = poll.settled > @settled  // An old poll may come after a newer one.
+  @settled = max(@settled, poll.settled)
   released = @timeline.release_before(@settled)
+  if not released.is_empty() { @undone_since_release = 0 }
+  if has_moved { @is_wary = @undone_since_release > patience }
   (Report { from: @id, round: @round, earliest: @reported }, released)
 }
 

@@ -1,5 +1,5 @@
 import ./samples
-import ./timeline { Kind, end_of_time }
+import ./timeline { Event, Kind, end_of_time }
 
 // A worker for each station. The slow job reaches `merge` at 5 and the quick one at 1, and `merge`
 // passes them on to `end`.
@@ -110,4 +110,42 @@ test "a window holds a worker back until more is settled" {
   _ = worker.receive_poll(Poll { to: 0, round: 1, settled: 5 })
   while worker.run_next(junction(), window: 2) {}
   expect worker.timeline.next_time() == 13
+}
+
+// The worker at `merge`, once it has run and undone this many events that were sent by mistake.
+fn misled(mistakes: Size) -> Worker {
+  var worker = share_out(junction(), 4)[2]
+  for serial in 0..mistakes {
+    event = Event { arrival: Arrival { time: 98, job: 0, station: 2 }, origin: 3, serial }
+    for kind in Kind.all {
+      id = LetterId { from: 3, to: 2, number: 2 * serial + Int(kind) }
+      _ = worker.receive_letter(Letter { id, message: Message { kind, event } })
+      _ = worker.run_all()
+    }
+  }
+
+  worker
+}
+
+// Gives the worker at `merge` both of its jobs, for times 1 and 5.
+fn Worker.get_jobs(edit self) {
+  var senders = share_out(junction(), 4)
+  for id in 0..2 { _ = @receive_letter(senders[id].run_all()[0]) }
+}
+
+test "a worker that only makes mistakes stops running ahead, until one of its steps is settled" {
+  var worker = misled(101)
+  worker.get_jobs()
+  _ = worker.receive_poll(Poll { to: 2, round: 2, settled: 1 })
+  expect contents(worker.run_all()) == [(:event, 1, 7)]
+  _ = worker.receive_poll(Poll { to: 2, round: 3, settled: 2 })
+  expect contents(worker.run_all()) == [(:event, 0, 13)]
+}
+
+test "a worker keeps running ahead after fewer mistakes, or while the settled time stands still" {
+  (mistakes, settled) = each((100, 1), (101, 0))
+  var worker = misled(mistakes)
+  worker.get_jobs()
+  _ = worker.receive_poll(Poll { to: 2, round: 2, settled })
+  expect contents(worker.run_all()) == [(:event, 1, 7), (:event, 0, 13)]
 }
