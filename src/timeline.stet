@@ -2,6 +2,7 @@
 // run.
 part timeline_terms
 
+import cost
 import sorted { SortedMap }
 import ./history
 import ./model { Arrival, Model, StationState, Time, Visit }
@@ -323,6 +324,9 @@ pub fn Timeline.release_before(edit self, time: Time) -> List<Step> {
   claim every step in result { step.event.time() < time }
   claim every step in @done { step.event.time() >= time }
   claim @next_time() == (old self).next_time()
+
+  // The work depends on how many steps are released, and not on how many are kept.
+  claim cost.steps() <= 100 * (result.size + 1)
 
   count = @done.partition_point(step => step.event.time() < time)
   released = copy @done[..count]
