@@ -82,6 +82,7 @@ For any number of workers, and any loss, repetition, delay or order of packets:
   cancellation is still on its way.
 - No two events share an identity. A worker sends each event that it causes, and a cancellation for
   each one whose cause it undoes, and no other message. No timeline gets a message twice.
+- The work of releasing states grows with how many are released, and not with how many are kept.
 - A letter stays in line to be sent again until it's confirmed.
 - A worker runs its events in order, its messages to itself cause no rollback, and a rollback leaves
   each station just as the remaining events left it.

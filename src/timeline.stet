@@ -49,7 +49,7 @@ pub type Timeline {
   pub readonly origin: Size,
   last_serial: Size = 0,  // A rollback leaves this alone, so no serial is used twice.
   states: Map<Size, StationState> = Map(),
-  pub readonly done: List<Step> = [],
+  pub readonly done: Deque<Step> = Deque(),
   pending: SortedMap<Event, ()> = SortedMap.new(),
   canceled_early: Set<Event> = Set(),
   // Every step that hasn't been undone, including those that have been released.
@@ -76,7 +76,7 @@ pub type Timeline {
     }
   }
   // A rollback leaves no trace: each station is just as the steps that weren't undone have left it.
-  claim @done.size <= @history.size and @history[@history.size - @done.size..] == @done
+  claim @done.size <= @history.size and @history[@history.size - @done.size..] == @done.items()
   claim every station: Size {
     is_left_by(@states.get(station) else StationState {}, @history, station)
   }
@@ -163,7 +163,7 @@ pub fn Timeline.holds(self, event: Event) -> Bool {
   claim result == @has(event)
 
   @pending.has(event)
-    or @done.get(@done.partition_point(step => step.event < event))?.event == event
+    or @done.get(@done.size.partition_point(at => @done[at].event < event))?.event == event
 }
 
 // Whether this event's cancellation has come, and the event hasn't.
@@ -206,7 +206,7 @@ pub fn Timeline.run_next(edit self, model: Model) -> Step? {
 
   step = Step { event, saved, visit, caused }
   @states[event.arrival.station] = saved.after(visit)
-  @done.push(step)
+  @done.push_back(step)
   @history = proof_only(@history + [step])
   @issued =
     proof_only(if caused is some(effect) { @issued.with_key(effect.notice()) } else { @issued })
@@ -240,10 +240,10 @@ pub fn Timeline.receive(edit self, message: Message) -> List<Step> {
   claim identical(@received, (old @received).with_key(message))
 
   // Nothing from before the message's time is undone, and all that's undone is returned.
-  claim old @done == @done + result.reversed()
+  claim (old @done).items() == @done.items() + result.reversed()
   claim every step in result { step.event.time() >= message.event.time() }
   claim every step in result {
-    every kept in @done { kept.event.time() <= step.event.time() }
+    every kept in @done.items() { kept.event.time() <= step.event.time() }
   }
 
   claim @keeps_past(old self, message.event.time())
@@ -287,10 +287,10 @@ fn Timeline.cancel(edit self, event: Event) -> List<Step> {
 
 // Undoes every step from this event on, and leaves their events to be run again.
 fn Timeline.rewind_to(edit self, event: Event) -> List<Step> {
-  claim old @done == @done + result.reversed()
+  claim (old @done).items() == @done.items() + result.reversed()
   claim old @history == @history + result.reversed()
   claim every step in result { step.event >= event }
-  claim every step in @done { step.event < event }
+  claim every step in @done.items() { step.event < event }
   claim every other: Event { @has(other) == (old self).has(other) }
   claim every other: Event {
     if @pending.has(other) { (old @pending).has(other) or other >= event }
@@ -304,7 +304,7 @@ fn Timeline.rewind_to(edit self, event: Event) -> List<Step> {
     @states[step.event.arrival.station] = step.saved
     _ = @pending.put(step.event, ())
     undone.push(step)
-    @done.truncate(@done.size - 1)
+    @done.pop_back()
     @history = proof_only(@history[..@history.size - 1])
     @issued = proof_only(
       if step.caused is some(effect) { @issued.with_key(effect.cancellation()) } else { @issued }
@@ -320,17 +320,24 @@ pub fn Timeline.release_before(edit self, time: Time) -> List<Step> {
   claim @released_before == time and @has_just_released(old self, result)
 
   // Exactly the steps before the time are released.
-  claim old @done == result + @done
+  claim (old @done).items() == result + @done.items()
   claim every step in result { step.event.time() < time }
-  claim every step in @done { step.event.time() >= time }
+  claim every step in @done.items() { step.event.time() >= time }
   claim @next_time() == (old self).next_time()
 
   // The work depends on how many steps are released, and not on how many are kept.
   claim cost.steps() <= 100 * (result.size + 1)
 
-  count = @done.partition_point(step => step.event.time() < time)
-  released = copy @done[..count]
-  @done.remove_range(0, count)
+  var released = List<Step>()
+  while @done.first() is some(step) and step.event.time() < time {
+    invariant (old @done).items() == released + @done.items()
+
+    released.push(step)
+    @done.pop_front()
+  }
+
+  // The released steps are the next stretch of the history, so they're in order too.
+  prove released == @history[@history.size - old @done.size..@history.size - @done.size]
   @released_before = proof_only(time)
   released
 }

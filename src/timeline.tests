@@ -25,6 +25,8 @@ fn after_running(events: [Event]) -> Timeline {
 
 fn events_of(steps: [Step]) -> List<Event> { steps.map(step => step.event) }
 
+fn Timeline.events_done(self) -> List<Event> { @done.map(step => step.event) }
+
 test "a late event undoes just what comes after it, and the station forgets that" {
   var timeline = after_running([event_at(1), event_at(4), event_at(7)])
   expect events_of(timeline.add(event_at(2))) == [event_at(7), event_at(4)]
@@ -53,7 +55,7 @@ test "canceling an event that has run undoes it, and spares its twin" {
   var timeline = after_running([event_at(1), event, twin])
   expect events_of(timeline.cancel(event)) == [twin, event]
   timeline.run_all()
-  expect events_of(timeline.done) == [event_at(1), twin]
+  expect timeline.events_done() == [event_at(1), twin]
 }
 
 test "a cancellation that comes first undoes nothing, and stops only its own event" {
@@ -64,13 +66,13 @@ test "a cancellation that comes first undoes nothing, and stops only its own eve
   timeline.run_all()
   expect timeline.add(event).is_empty()
   expect timeline.next_time() == end_of_time and not timeline.awaits(event)
-  expect events_of(timeline.done) == [twin, event_at(9)]
+  expect timeline.events_done() == [twin, event_at(9)]
 }
 
 test "a step at the settled time itself is kept" {
   var timeline = after_running([event_at(1), event_at(4), event_at(7)])
   expect events_of(timeline.release_before(4)) == [event_at(1)]
-  expect events_of(timeline.done) == [event_at(4), event_at(7)]
+  expect timeline.events_done() == [event_at(4), event_at(7)]
 }
 
 type Small = Int where 0 <= it <= 2
@@ -94,7 +96,7 @@ test "in any order, the events that weren't canceled end up run in order" (actio
     .map(message => message.event)
     .filter(event => not received.has(Message { kind: :cancellation, event }))
     .sorted()
-  expect events_of(timeline.done) == kept
+  expect timeline.events_done() == kept
 
   var free_at = 0
   for step in timeline.done {

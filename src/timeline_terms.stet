@@ -110,5 +110,5 @@ pub spec fn Timeline.keeps_past(self, earlier: Timeline, time: Int) -> Bool {
 
 // Unlike `keeps`, this leaves out the steps that have been released.
 pub spec fn Timeline.has(self, event: Event) -> Bool {
-  @pending.has(event) or any step in @done { step.event == event }
+  @pending.has(event) or any step in @done.items() { step.event == event }
 }

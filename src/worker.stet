@@ -144,8 +144,8 @@ fn Worker.send(edit self, message: Message) -> Bool {
   proved require message.event.origin == @id,
     not @has_sent(message),
     message.event.time() >= @settled
-  proved require every step in @timeline.done { step.event.time() < message.event.time() }
-  claim @timeline.done == old @timeline.done and @has_heard_nothing(old self)
+  proved require every step in @timeline.done.items() { step.event.time() < message.event.time() }
+  claim @timeline.done.items() == (old @timeline.done).items() and @has_heard_nothing(old self)
   claim @has_only_worked(old self) and @stays_clear(old self, message.event.time())
   claim every other: Message {
     @has_sent(other) == ((old self).has_sent(other) or other == message)
@@ -216,7 +216,7 @@ fn Worker.obey(edit self, message: Message) -> Effect {
 // Returns how many of the cancellations are for other workers.
 fn Worker.cancel_effects_of(edit self, undone: [Step]) -> Size {
   proved require every step in undone {
-    every kept in @timeline.done { kept.event.time() <= step.event.time() }
+    every kept in @timeline.done.items() { kept.event.time() <= step.event.time() }
   }
 
   proved require have_own_effects(undone), every step in undone { step.event.time() >= @settled }
@@ -245,7 +245,7 @@ fn Worker.cancel_effects_of(edit self, undone: [Step]) -> Size {
 
   var sent: Size = 0
   for at, step in undone {
-    invariant @timeline.done == old @timeline.done
+    invariant @timeline.done.items() == (old @timeline.done).items()
     invariant every message: Message {
       @has_sent(message)
         == ((old self).has_sent(message)
@@ -275,9 +275,10 @@ pub fn Worker.receive_poll(edit self, poll: Poll) -> (Report, List<Step>) {
   proved require @is_clear_before(max(@settled, poll.settled))
 
   // It releases all the states from before the settled time, and no others.
-  claim @settled >= poll.settled and old @timeline.done == result.1 + @timeline.done
+  claim @settled >= poll.settled
+    and (old @timeline.done).items() == result.1 + @timeline.done.items()
   claim every step in result.1 { step.event.time() < @settled }
-  claim every step in @timeline.done { step.event.time() >= @settled }
+  claim every step in @timeline.done.items() { step.event.time() >= @settled }
   claim @timeline.has_just_released(old @timeline, result.1) and @has_heard_nothing(old self)
 
   @report_in(poll.round)
