@@ -36,6 +36,18 @@ test "the history is printed in order" with scenarios {
   })
 }
 
+test "going on to a station named good doesn't read like leaving the model" with scenarios {
+  with_tool(() => {
+    sorter = `
+      {"until": 1, "stations": [
+        {"name": "inspect", "jobs": 1, "service": {"min": 2, "max": 2}, "next": ["good"]},
+        {"name": "good", "service": {"min": 1, "max": 1}}]}
+      `
+    expect run_command("- --history", input: sorter).stdout
+      != run_command("- --history", input: sorter.replace(`["good"]`, "[]")).stdout
+  })
+}
+
 test "a whole run shows the same history among its rollbacks, rounds and releases" with scenarios {
   with_tool(() => {
     output = run_command("workshop.json").stdout
