@@ -17,10 +17,12 @@ pub fn event(model: Model, visit: Visit) -> Text {
   claim is_event(result)
 
   arrival = visit.arrival
+
+  // A name is one word, so any "for WORD" could be a station.
   destination = if visit.next is some(next) {
     "for {model.stations[next].name}"
   } else {
-    "for good"
+    "the model"
   }
 
   "event     time {arrival.time}: job {arrival.job} reaches {model.stations[arrival.station].name}, "

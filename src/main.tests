@@ -13,8 +13,8 @@ const pair_history = """
   event     time 0: job 0 reaches saw, waits 0, leaves for paint at 2
   event     time 0: job 1 reaches saw, waits 2, leaves for paint at 4
   event     time 0: job 2 reaches saw, waits 4, leaves for paint at 6
-  event     time 2: job 0 reaches paint, waits 0, leaves for good at 5
-  event     time 4: job 1 reaches paint, waits 1, leaves for good at 8
+  event     time 2: job 0 reaches paint, waits 0, leaves the model at 5
+  event     time 4: job 1 reaches paint, waits 1, leaves the model at 8
 
   """
 
