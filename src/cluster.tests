@@ -44,11 +44,14 @@ fn Trial.deliver(edit self, packet: Packet) {
   }
 }
 
+// This network carries one packet at a time, so a round trip takes longer the more are in flight.
+fn Trial.timeout(self) -> Tick { 60 + @in_flight.size }
+
 fn Trial.take_step(edit self, edit dice: random.Rng) {
   worker = dice.below(@cluster.workers.size)
   match dice.below(20) {
     0..=3 => { _ = @cluster.run_next(worker, @model) }
-    4..=6 => @send(@cluster.due_letters(worker, @now, timeout: 60))
+    4..=6 => @send(@cluster.due_letters(worker, @now, timeout: @timeout()))
     7 => @send(@cluster.poll())
     8 => if dice.choice(@ever_sent) is some(packet) { @deliver(packet) }
     else => if not @in_flight.is_empty() {
@@ -91,4 +94,15 @@ test "the rules hold whatever the network does" (sample: Sample, workers: Worker
 // With few jobs, one letter is often all that holds the settled time back.
 test "the rules hold in a quiet model" {
   for seed in 0..200 { try_out(workshop(), 2 + seed % 4, seed) }
+}
+
+test "the rules hold in a busy model, whose letters crowd the network" {
+  model = samples.parse(`
+    {"until": 34, "seed": 0, "stations": [
+      {"name": "a", "service": {"min": 1, "max": 1}, "next": ["b"]},
+      {"name": "b", "jobs": 2, "service": {"min": 1, "max": 1}, "next": ["a"]},
+      {"name": "c", "service": {"min": 1, "max": 1}},
+      {"name": "d", "jobs": 2, "service": {"min": 1, "max": 1}, "next": ["a"]}]}
+    `)
+  try_out(model, 4, 0)
 }
