@@ -8,6 +8,13 @@
   would need saved checkpoints, which the spec doesn't ask for.
 - **How "jointly"?** Every worker has a say in every round, and one coordinator gathers the answers.
   It holds no events. While it can't reach a worker, work goes on but nothing more is settled.
+- **How far may a worker run ahead?** As far as it likes, unless there's a `--window` or it's wary
+  (see below). So wasted work and memory grow with `--speed`: at 1,000,000, the workshop with a
+  far-off `until` had used over 1 GB after 20 s, for 55 events. A window that adapts by itself would
+  stop that, but workers would wait for each other more than the spec describes.
+- **Should the options' extremes be quick?** Every tick is simulated for every worker, even an idle
+  one, and retries never back off. So `--workers 1000 --period 1000000` takes over a minute for 20
+  events. Skipping idle ticks would change what each `--seed` prints.
 
 ## Rules that must always hold
 1. The settled history is the one that I'd get by running the same model in order on one worker.
@@ -27,6 +34,8 @@
 - A job that arrives before `until` is in the history even if it leaves later.
 - A service time is 1 to 10^9, a station starts with at most 10^9 jobs, and `until` is at most 10^18,
   so that times can't overflow. A station's name is one ASCII word, and an unknown field is refused.
+- Every job is in memory from the start, at about 430 bytes each, or 25 with `--in-order`. So memory
+  runs out long before the limit on jobs.
 - Each worker owns a run of neighboring stations, in the file's order. Spare workers stay idle, but
   still answer every round.
 - A rollback rewinds the whole worker, and not just the one station. Its cancellations go out at once,
@@ -35,6 +44,7 @@
   time moves on without releasing another. It then runs nothing past the settled time until it does
   release one.
 - A rollback's line counts only the cancellations that go to other workers.
+- In `rollback` and `released` lines, a count of 1,000 or more has commas. No other number does.
 - "Settled up to time T" leaves T itself open. A worker hears of it in the next round's poll.
 - An event is printed once every worker has heard that it's settled.
 - An unconfirmed message is sent again after twice `--delay`, and an unanswered poll after `--period`.

@@ -24,9 +24,12 @@ The `event` lines are the settled history. These two commands print the same one
     tmp/main examples/workshop.json --in-order
     tmp/main examples/workshop.json --history --workers 5 --loss 60 --outage 40 --seed 7
 
-`--help` lists the options. If workers are much faster than the network (`--speed`), they undo nearly
-all that they run, and a run can take very long. `--window 20` stops that, by keeping them within 20
-of the settled time. The exit code is 2 for a bad option or model.
+`--help` lists the options. The exit code is 2 for a bad option or model.
+
+If workers are much faster than the network (`--speed`), they undo nearly all that they run, and a
+run can take very long. `--window N` cuts that waste, by keeping them within N of the settled time.
+Choose an N of about two service times. On two stations that take 1 each, `--speed 100` took a
+minute with no window, 25 s with `--window 20` and a quarter of a second with `--window 2`.
 
 ## The model
 
@@ -83,7 +86,8 @@ For any number of workers, and any loss, repetition, delay or order of packets:
 - No two events share an identity. A worker sends each event that it causes, and a cancellation for
   each one whose cause it undoes, and no other message. No timeline gets a message twice.
 - The work of releasing states grows with how many are released, and not with how many are kept.
-- A letter stays in line to be sent again until it's confirmed.
+- A letter stays in line to be sent again until it's confirmed. That it's then sent is only tested.
+- A worker never holds back an event at the settled time that it has heard of.
 - A worker runs its events in order, its messages to itself cause no rollback, and a rollback leaves
   each station just as the remaining events left it.
 
@@ -92,7 +96,7 @@ For any number of workers, and any loss, repetition, delay or order of packets:
 - They say nothing of a step that panics, and don't show that a run ends. Indexes and arithmetic
   that the compiler can't prove safe are checked at run time.
 - They begin with the model as it was read, and end with the calls that print. An `event` line is
-  whatever `lines.event` makes of its visit.
+  whatever `lines.event` makes of its visit, and `main` is trusted to start just one run.
 - They take the random draws as given. Of a draw, it's proved only that the service time is in its
   range, and that the route is one of the station's if it has any.
 
@@ -105,6 +109,7 @@ For any number of workers, and any loss, repetition, delay or order of packets:
 - Each fault comes as often as asked and touches every kind of packet, and an outage cuts off just
   one worker.
 - The options, the wording of every line, and all that's in the lines other than `event`.
+- No two visits read alike, whatever the stations are named.
 
 The history is also compared with a separate simulator that has real queues and makes its own draws,
 which would show a slip in the definition above, and with `--in-order` on a model of 5,000 stations.
