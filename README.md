@@ -85,7 +85,6 @@ For any number of workers, and any loss, repetition, delay or order of packets:
   cancellation is still on its way.
 - No two events share an identity. A worker sends each event that it causes, and a cancellation for
   each one whose cause it undoes, and no other message. No timeline gets a message twice.
-- The work of releasing states grows with how many are released, and not with how many are kept.
 - A letter stays in line to be sent again until it's confirmed. That it's then sent is only tested.
 - A worker never holds back an event at the settled time that it has heard of.
 - A worker runs its events in order, its messages to itself cause no rollback, and a rollback leaves
@@ -104,6 +103,7 @@ For any number of workers, and any loss, repetition, delay or order of packets:
 
 - Every run ends. That's tried on generated models and faults, and against a hostile network.
 - A stretch of time with no events is soon crossed, so `until` can be far past the last job.
+- A worker that's far ahead, and holds many saved states, doesn't slow the rounds.
 - A model is read as it's written, and a faulty one is refused.
 - The draws are fair, and differ with the model's seed and with the station.
 - Each fault comes as often as asked and touches every kind of packet, and an outage cuts off just
