@@ -300,6 +300,9 @@ fn Timeline.rewind_to(edit self, event: Event) -> List<Step> {
 
   var undone = List<Step>()
   while @done.last() is some(step) and step.event >= event {
+    // The step is the history's last, so nothing else caused what it did.
+    prove @history == @history[..@history.size - 1] + [step]
+    prove if step.caused is some(effect) { not is_caused_by(effect, @history[..@history.size - 1]) }
     @states[step.event.arrival.station] = step.saved
     _ = @pending.put(step.event, ())
     undone.push(step)
