@@ -1,20 +1,7 @@
 # Notes
 
 ## Open questions about the spec
-- **Which queueing model?** The spec names none. The program reads a network of first-come,
-  first-served stations with one server each from a file.
-- **Which faults?** The network loses, repeats, delays and reorders packets, and cuts workers off for
-  a while. It never changes a packet, and no node crashes or loses its memory. Surviving a crash
-  would need saved checkpoints, which the spec doesn't ask for.
-- **How "jointly"?** Every worker has a say in every round, and one coordinator gathers the answers.
-  It holds no events. While it can't reach a worker, work goes on but nothing more is settled.
-- **How far may a worker run ahead?** As far as it likes, unless there's a `--window` or it's wary
-  (see below). So wasted work and memory grow with `--speed`: at 1,000,000, the workshop with a
-  far-off `until` had used over 1 GB after 20 s, for 55 events. A window that adapts by itself would
-  stop that, but workers would wait for each other more than the spec describes.
-- **Should the options' extremes be quick?** Every tick is simulated for every worker, even an idle
-  one, and retries never back off. So `--workers 1000 --period 1000000` takes over a minute for 20
-  events. Skipping idle ticks would change what each `--seed` prints.
+None.
 
 ## Rules that must always hold
 1. The settled history is the one that I'd get by running the same model in order on one worker.
@@ -25,8 +12,21 @@
 5. A cancellation removes exactly its own event, even if it arrives first.
 6. As long as some packets get through, the run ends, with every saved state released.
 7. A stretch of the model's time in which nothing happens is soon crossed, however long it is.
+8. Every figure in the report is what the settled history gives. Undone work never counts, so the
+   report is the same for any workers and faults as in order.
+9. No line reports on a time that isn't settled.
+10. No job is lost or counted twice: a station's slices add up to its came and done, and each slice's
+    holds is what the station held before, plus came, less done.
+11. Slices and stations that print nothing cost no time, and the report's memory doesn't grow with
+    the length of the history.
 
 ## Other rules that a user would notice
+- The network never changes a packet, and no node crashes or loses its memory.
+- One coordinator gathers every worker's answer in each round. While it can't reach a worker, work
+  goes on but nothing more is settled.
+- There's no window by default, so wasted work and memory grow with `--speed`.
+- The extremes of the network's options needn't be quick. Every tick is simulated for every worker,
+  and retries never back off.
 - Jobs are numbered from 0 in the order of their stations. Of arrivals at the same time, the lower
   job goes first.
 - Besides its own settings, a station's draws depend only on the model's seed, its place in the file
@@ -53,3 +53,10 @@
 - `--loss 100` is refused, since the run could never end.
 - The same model and options always give the same output.
 - `--in-order` ignores the options about workers and the network.
+- A job that leaves a station at a slice's end is done in that slice, and comes to its next station
+  in the next one. So neither station holds it in between.
+- A job whose last service ends just at `until` counts in `left`. One that's bound for another
+  station then hasn't left the model.
+- `--quiet` wins over `--history`, and leaves out the `total` lines too.
+- The report remembers when each job that's at a station will leave it, so its memory grows with the
+  number of jobs and stations.
