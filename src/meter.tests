@@ -1,5 +1,5 @@
 import ./model { Arrival }
-import ./plain_report { plain_figures }
+import ./plain_report { plain_figures, visits_at }
 import ./samples { Sample, plain_history }
 
 fn measure(visits: [Visit], from: Time, to: Time) -> Figures {
@@ -20,7 +20,7 @@ test "the figures are those that the visits give" (sample: Sample, from: Short, 
   history = plain_history(sample.model())
   to = from + 1 + length
   for station in 0..sample.stations.size {
-    visits = history.filter(visit => visit.arrival.station == station)
+    visits = visits_at(history, station)
     expect measure(visits, from, to) == plain_figures(visits, from, to)
   }
 }

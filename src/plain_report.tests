@@ -1,7 +1,8 @@
 // A slow, obvious way to work out the report from a whole history. It follows the words of the
 // rules, and shares no code with the program.
 import ./meter { Figures }
-import ./model { Time, Visit }
+import ./model { Model, Time, Visit }
+import ./report { Summary }
 
 // `visits` are those of one station.
 pub fn plain_figures(visits: [Visit], from: Time, to: Time) -> Figures {
@@ -24,5 +25,30 @@ pub fn plain_figures(visits: [Visit], from: Time, to: Time) -> Figures {
     longest_wait: waits.max() else 0,
     total_queue: queues.sum(),
     longest_queue: queues.max() else 0,
+  }
+}
+
+pub fn visits_at(history: [Visit], station: Int) -> List<Visit> {
+  history.filter(visit => visit.arrival.station == station)
+}
+
+fn plain_end(model: Model, history: [Visit]) -> Time {
+  exits = history.filter(visit => visit.next is none).map(visit => visit.leaves)
+  if exits.size < model.stations.sum(station => station.jobs) { return model.until }
+  min(model.until, exits.max() else 0)
+}
+
+pub fn plain_summary(model: Model, history: [Visit], start: Time) -> Summary? {
+  end = plain_end(model, history)
+  if history.is_empty() or start >= end { return none }
+  count = model.stations.size
+  stations =
+    List.filled_by(count, station => plain_figures(visits_at(history, station), start, end))
+  ranking =
+    List.filled_by(count, at => (-stations[at].busy, -stations[at].total_queue, at)).sorted()
+  Summary {
+    stations,
+    left: history.count(visit => start < visit.leaves <= end and visit.next is none),
+    bottleneck: ranking[0].2,
   }
 }
