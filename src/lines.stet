@@ -1,6 +1,8 @@
 // The lines that the command prints. Each begins with a word that says what kind it is.
 import ./mail { Tick }
+import ./meter { Figures }
 import ./model { Model, Time, Visit }
+import ./report { Summary }
 import ./simulation { Happening, Totals }
 import ./timeline { Message, end_of_time }
 
@@ -78,4 +80,43 @@ pub fn summary(totals: Totals) -> List<Text> {
     "total     states released {totals.states_released}, most held at once {totals.most_states_held}",
     "total     packets sent {traffic.sent}, lost {traffic.lost}, repeated {traffic.repeated}",
   ]
+}
+
+// The report's last lines. There's no summary if the span is empty.
+pub fn whole_span(model: Model, measured: Summary?) -> List<Text> {
+  claim every line in result { not is_event(line) }
+
+  Summary { stations, left, bottleneck } = measured else return ["model     nothing to measure"]
+  var lines = List<Text>()
+  for station, figures in stations {
+    lines.push("station   {figures_at(model, station, figures)}")
+  }
+
+  name = model.stations[bottleneck].name
+  lines.push("model     {span(stations[bottleneck])}: left {left}, bottleneck {name}")
+  lines
+}
+
+fn figures_at(model: Model, station: Size, figures: Figures) -> Text {
+  Figures { came, done, holds, .. } = figures
+  length = figures.to - figures.from
+  wait = if came == 0 {
+    "mean - max -"
+  } else {
+    "mean {ratio(figures.total_wait, came)} max {figures.longest_wait}"
+  }
+
+  "{model.stations[station].name} {span(figures)}: came {came}, done {done}, holds {holds}, "
+    + "busy {ratio(i128(figures.busy) * 100, length)}%, wait {wait}, "
+    + "queue mean {ratio(figures.total_queue, length)} max {figures.longest_queue}"
+}
+
+fn span(figures: Figures) -> Text { "from {figures.from} to {figures.to}" }
+
+// With two decimals, and a half rounded up.
+fn ratio(total: i128, count: Int) -> Text {
+  require total >= 0, count > 0
+
+  hundredths = (total * 100).div_round(count, :half_up) else never
+  "{hundredths / 100}.{Int(hundredths % 100).zero_pad(2)}"
 }

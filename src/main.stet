@@ -7,7 +7,12 @@ import ./lines
 import ./model { Model, Time, Visit }
 import ./timeline { end_of_time }
 import ./network { Faults, Loss, Percent, Ticks }
+import ./report { Report }
 import ./simulation { Setup, Simulation, Speed, WorkerCount, events_in }
+
+const max_time = 1_000_000_000_000_000_000
+
+type Warmup = Int where 0 <= it <= max_time
 
 // Runs a queueing model on optimistic workers, over a faulty simulated network. Prints the settled
 // history, the rollbacks, the rounds and the saved states that are released.
@@ -24,13 +29,20 @@ data Options {
   seed: Int = 1,             // decides the faults and the workers' pace, but not the history
   history: Bool,             // print only the settled history
   in_order: Bool,            // print the history from one worker, with no network
-}
+  report: Bool,              // also report on each station's queue, and name the bottleneck
+  warmup: Warmup?,           // start the report at this time
+} where report or warmup is none, "--warmup needs --report"
 
-Options is cli.Cli { model as "MODEL" }
+Options is cli.Cli { model as "MODEL", warmup as "--warmup T" }
 
 fn Options.setup(self) -> Setup {
   faults = Faults { loss: @loss, repeats: @repeats, delay: @delay, outage: @outage }
   Setup { workers: @workers, speed: @speed, window: @window, period: @period, faults, seed: @seed }
+}
+
+fn Options.new_report(self, model: Model) -> Report? {
+  if not @report { return none }
+  Report.new(model, @warmup else 0)
 }
 
 fn read_model(file: cli.FileOrDash) -> Model {
@@ -48,24 +60,32 @@ spec fn has_printed(model: Model, visits: [Visit]) -> Bool {
 fn print_run(model: Model, options: Options) -> ProofOnly<List<Visit>> {
   claim is_history(model, result, end_of_time) and has_printed(model, result)
 
-  if options.in_order { return print_in_order(model) }
-  simulate_and_print(model, options.setup(), only_history: options.history)
+  var report = options.new_report(model)
+  if options.in_order { return print_in_order(model, edit report) }
+  simulate_and_print(model, options.setup(), edit report, only_history: options.history)
 }
 
-fn print_in_order(model: Model) -> ProofOnly<List<Visit>> {
+fn print_in_order(model: Model, edit report: Report?) -> ProofOnly<List<Visit>> {
   claim is_history(model, result, end_of_time) and has_printed(model, result)
 
   var run = in_order.Run.new(model)
   while run.next() is some(visit) {
     invariant identical(run.model, model) and has_printed(model, run.visits)
 
+    report_visit(edit report, visit)
     Console.print(lines.event(model, visit))
   }
 
+  finish_report(model, edit report)
   run.visits
 }
 
-fn simulate_and_print(model: Model, setup: Setup, only_history: Bool) -> ProofOnly<List<Visit>> {
+fn simulate_and_print(
+  model: Model,
+  setup: Setup,
+  edit report: Report?,
+  only_history: Bool,
+) -> ProofOnly<List<Visit>> {
   claim is_history(model, result, end_of_time) and has_printed(model, result)
 
   var run = Simulation.new(model, setup)
@@ -77,17 +97,29 @@ fn simulate_and_print(model: Model, setup: Setup, only_history: Bool) -> ProofOn
     for at, happening in happenings {
       invariant has_printed(model, earlier + events_in(happenings[..at]))
 
+      if happening is :event(visit) { report_visit(edit report, visit) }
       if not only_history or happening is :event(_) {
         Console.print(lines.happening(model, run.now(), happening))
       }
     }
   }
 
+  finish_report(model, edit report)
   if not only_history {
     for line in lines.summary(run.totals()) { Console.print(line) }
   }
 
   proof_only(run.told())
+}
+
+fn report_visit(edit wanted: Report?, visit: Visit) {
+  edit report = wanted else return
+  report.add(visit)
+}
+
+fn finish_report(model: Model, edit wanted: Report?) {
+  edit report = wanted else return
+  for line in lines.whole_span(model, report.summary()) { Console.print(line) }
 }
 
 fn main() -> u8 {

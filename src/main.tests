@@ -137,3 +137,57 @@ test "a model that can't be used is refused" with scenarios {
     expect run_command("-", input: "\{}") == refused(`"until": is needed`)
   })
 }
+
+// Worked out by hand, from `pair_history`.
+const pair_report = """
+  station   saw from 1 to 6: came 0, done 3, holds 0, busy 100.00%, wait mean - max -, queue mean 0.80 max 2
+  station   paint from 1 to 6: came 2, done 1, holds 1, busy 80.00%, wait mean 0.50 max 1, queue mean 0.20 max 1
+  model     from 1 to 6: left 1, bottleneck saw
+
+  """
+
+test "the report comes after the history, and only the totals follow it" with scenarios {
+  with_tool(() => {
+    for mode in ["in-order", "history"] {
+      expect run_command("pair.json --{mode} --report --warmup 1")
+        == CommandResult { stdout: pair_history + pair_report }
+    }
+
+    usual = run_command("pair.json").stdout
+    expect run_command("pair.json --report --warmup 1").stdout
+      == usual.replace("total     ticks", pair_report + "total     ticks")
+  })
+}
+
+test "an empty span has nothing to measure" with scenarios {
+  with_tool(() => {
+    nothing = "model     nothing to measure\n"
+    for input in [
+      `{"until": 5, "stations": []}`,
+      pair.replace(`"jobs": 3`, `"jobs": 0`),
+      pair.replace(`"until": 6`, `"until": 0`),
+    ] {
+      expect run_command("- --history --report", input: input) == CommandResult { stdout: nothing }
+    }
+
+    for warmup in [6, 1_000_000_000_000_000_000] {
+      expect run_command("pair.json --history --report --warmup {warmup}")
+        == CommandResult { stdout: pair_history + nothing }
+    }
+  })
+}
+
+test "the report's options are refused without it, or out of range" with scenarios {
+  with_tool(() => {
+    for option in ["warmup 0"] {
+      outcome = run_command("pair.json --{option}")
+      expect outcome.exit_code == 2 and outcome.stdout.is_empty()
+      expect outcome.stderr.contains("--{option.cut(' ').0} needs --report")
+    }
+
+    for option in ["warmup -1", "warmup 1000000000000000001"] {
+      outcome = run_command("pair.json --report --{option}")
+      expect outcome.exit_code == 2 and outcome.stdout.is_empty()
+    }
+  })
+}
