@@ -31,13 +31,23 @@ data Options {
   in_order: Bool,            // print the history from one worker, with no network
   report: Bool,              // also report on each station's queue, and name the bottleneck
   warmup: Warmup?,           // start the report at this time
-} where report or warmup is none, "--warmup needs --report"
+  quiet: Bool,               // print only the report
+}
+  where report or warmup is none, "--warmup needs --report",
+    report or not quiet, "--quiet needs --report"
 
 Options is cli.Cli { model as "MODEL", warmup as "--warmup T" }
 
 fn Options.setup(self) -> Setup {
   faults = Faults { loss: @loss, repeats: @repeats, delay: @delay, outage: @outage }
   Setup { workers: @workers, speed: @speed, window: @window, period: @period, faults, seed: @seed }
+}
+
+// What's printed besides the report.
+type Detail = nothing | history | everything
+
+fn Options.detail(self) -> Detail {
+  if @quiet { :nothing } else if @history { :history } else { :everything }
 }
 
 fn Options.new_report(self, model: Model) -> Report? {
@@ -49,31 +59,36 @@ fn read_model(file: cli.FileOrDash) -> Model {
   Model.parse(io.reader_or_stdin(file.path()).read_all())
 }
 
-// The `event` lines that have been printed are one for each of these visits, in their order.
-spec fn has_printed(model: Model, visits: [Visit]) -> Bool {
+// The `event` lines that have been printed are one for each of these visits, in their order. A
+// quiet run has none.
+spec fn has_printed(model: Model, visits: [Visit], is_quiet: Bool) -> Bool {
   printed = Console.print.calls.filter(call => lines.is_event(call.args.t))
-  printed.size == visits.size
-    and every at, visit in visits { lines.shows(printed[at].args.t, model, visit) }
+  if is_quiet {
+    printed.is_empty()
+  } else {
+    printed.size == visits.size
+      and every at, visit in visits { lines.shows(printed[at].args.t, model, visit) }
+  }
 }
 
 // Returns the history that it printed, for the proof.
 fn print_run(model: Model, options: Options) -> ProofOnly<List<Visit>> {
-  claim is_history(model, result, end_of_time) and has_printed(model, result)
+  claim is_history(model, result, end_of_time) and has_printed(model, result, options.quiet)
 
   var report = options.new_report(model)
-  if options.in_order { return print_in_order(model, edit report) }
-  simulate_and_print(model, options.setup(), edit report, only_history: options.history)
+  if options.in_order { return print_in_order(model, options.detail(), edit report) }
+  simulate_and_print(model, options.setup(), options.detail(), edit report)
 }
 
-fn print_in_order(model: Model, edit report: Report?) -> ProofOnly<List<Visit>> {
-  claim is_history(model, result, end_of_time) and has_printed(model, result)
+fn print_in_order(model: Model, detail: Detail, edit report: Report?) -> ProofOnly<List<Visit>> {
+  claim is_history(model, result, end_of_time) and has_printed(model, result, detail == :nothing)
 
   var run = in_order.Run.new(model)
   while run.next() is some(visit) {
-    invariant identical(run.model, model) and has_printed(model, run.visits)
+    invariant identical(run.model, model) and has_printed(model, run.visits, detail == :nothing)
 
     report_visit(edit report, visit)
-    Console.print(lines.event(model, visit))
+    if detail != :nothing { Console.print(lines.event(model, visit)) }
   }
 
   finish_report(model, edit report)
@@ -83,29 +98,29 @@ fn print_in_order(model: Model, edit report: Report?) -> ProofOnly<List<Visit>> 
 fn simulate_and_print(
   model: Model,
   setup: Setup,
+  detail: Detail,
   edit report: Report?,
-  only_history: Bool,
 ) -> ProofOnly<List<Visit>> {
-  claim is_history(model, result, end_of_time) and has_printed(model, result)
+  claim is_history(model, result, end_of_time) and has_printed(model, result, detail == :nothing)
 
   var run = Simulation.new(model, setup)
   while not run.is_over() {
-    invariant run.runs(model) and has_printed(model, run.told())
+    invariant run.runs(model) and has_printed(model, run.told(), detail == :nothing)
 
     spec earlier = run.told()
     happenings = run.tick(model)
     for at, happening in happenings {
-      invariant has_printed(model, earlier + events_in(happenings[..at]))
+      invariant has_printed(model, earlier + events_in(happenings[..at]), detail == :nothing)
 
       if happening is :event(visit) { report_visit(edit report, visit) }
-      if not only_history or happening is :event(_) {
+      if detail == :everything or (detail == :history and happening is :event(_)) {
         Console.print(lines.happening(model, run.now(), happening))
       }
     }
   }
 
   finish_report(model, edit report)
-  if not only_history {
+  if detail == :everything {
     for line in lines.summary(run.totals()) { Console.print(line) }
   }
 

@@ -179,7 +179,7 @@ test "an empty span has nothing to measure" with scenarios {
 
 test "the report's options are refused without it, or out of range" with scenarios {
   with_tool(() => {
-    for option in ["warmup 0"] {
+    for option in ["warmup 0", "quiet"] {
       outcome = run_command("pair.json --{option}")
       expect outcome.exit_code == 2 and outcome.stdout.is_empty()
       expect outcome.stderr.contains("--{option.cut(' ').0} needs --report")
@@ -190,4 +190,47 @@ test "the report's options are refused without it, or out of range" with scenari
       expect outcome.exit_code == 2 and outcome.stdout.is_empty()
     }
   })
+}
+
+fn expect_output(source: [u8], options: Str, output: Str) {
+  with_tool(() => {
+    expect run_command("- {options}", input: source) == CommandResult { stdout: "{output}\n" }
+  })
+}
+
+test "a quiet run prints only the report, whatever the faults" with scenarios {
+  expect_output(
+    workshop_source,
+    "--workers 5 --loss 60 --outage 40 --seed 7 --report --quiet",
+    """
+      station   saw from 0 to 20: came 7, done 5, holds 2, busy 100.00%, wait mean 4.86 max 8, queue mean 1.60 max 2
+      station   drill from 0 to 20: came 3, done 2, holds 1, busy 40.00%, wait mean 0.00 max 0, queue mean 0.00 max 0
+      station   paint from 0 to 20: came 5, done 5, holds 0, busy 60.00%, wait mean 0.00 max 0, queue mean 0.00 max 0
+      station   inspect from 0 to 20: came 5, done 5, holds 0, busy 40.00%, wait mean 0.00 max 0, queue mean 0.00 max 0
+      station   ship from 0 to 20: came 0, done 0, holds 0, busy 0.00%, wait mean - max -, queue mean 0.00 max 0
+      model     from 0 to 20: left 0, bottleneck saw
+      """,
+  )
+}
+
+test "of the busiest stations, the bottleneck has the longest queue, and then is the earliest"
+    with scenarios {
+  source = `
+    {"until": 8, "stations": [
+      {"name": "a", "jobs": 1, "service": {"min": 8, "max": 8}},
+      {"name": "b", "jobs": 2, "service": {"min": 7, "max": 7}},
+      {"name": "c", "jobs": 2, "service": {"min": 7, "max": 7}},
+      {"name": "d", "jobs": 2, "service": {"min": 1, "max": 1}}]}
+    `
+  expect_output(
+    source,
+    "--report --quiet",
+    """
+      station   a from 0 to 8: came 1, done 1, holds 0, busy 100.00%, wait mean 0.00 max 0, queue mean 0.00 max 0
+      station   b from 0 to 8: came 2, done 1, holds 1, busy 100.00%, wait mean 3.50 max 7, queue mean 0.88 max 1
+      station   c from 0 to 8: came 2, done 1, holds 1, busy 100.00%, wait mean 3.50 max 7, queue mean 0.88 max 1
+      station   d from 0 to 8: came 2, done 2, holds 0, busy 25.00%, wait mean 0.50 max 1, queue mean 0.13 max 1
+      model     from 0 to 8: left 5, bottleneck b
+      """,
+  )
 }
