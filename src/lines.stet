@@ -2,7 +2,7 @@
 import ./mail { Tick }
 import ./meter { Figures }
 import ./model { Model, Time, Visit }
-import ./report { Summary }
+import ./report { Slice, Summary }
 import ./simulation { Happening, Totals }
 import ./timeline { Message, end_of_time }
 
@@ -80,6 +80,12 @@ pub fn summary(totals: Totals) -> List<Text> {
     "total     states released {totals.states_released}, most held at once {totals.most_states_held}",
     "total     packets sent {traffic.sent}, lost {traffic.lost}, repeated {traffic.repeated}",
   ]
+}
+
+pub fn slice(model: Model, rows: Slice) -> List<Text> {
+  claim every line in result { not is_event(line) }
+
+  rows.map(((station, figures)) => "slice     {figures_at(model, station, figures)}")
 }
 
 // The report's last lines. There's no summary if the span is empty.

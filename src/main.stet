@@ -7,12 +7,8 @@ import ./lines
 import ./model { Model, Time, Visit }
 import ./timeline { end_of_time }
 import ./network { Faults, Loss, Percent, Ticks }
-import ./report { Report }
+import ./report { Report, SliceLength, Warmup }
 import ./simulation { Setup, Simulation, Speed, WorkerCount, events_in }
-
-const max_time = 1_000_000_000_000_000_000
-
-type Warmup = Int where 0 <= it <= max_time
 
 // Runs a queueing model on optimistic workers, over a faulty simulated network. Prints the settled
 // history, the rollbacks, the rounds and the saved states that are released.
@@ -31,9 +27,11 @@ data Options {
   in_order: Bool,            // print the history from one worker, with no network
   report: Bool,              // also report on each station's queue, and name the bottleneck
   warmup: Warmup?,           // start the report at this time
+  every: SliceLength?,       // also report on each slice of this much time
   quiet: Bool,               // print only the report
 }
   where report or warmup is none, "--warmup needs --report",
+    report or every is none, "--every needs --report",
     report or not quiet, "--quiet needs --report"
 
 Options is cli.Cli { model as "MODEL", warmup as "--warmup T" }
@@ -52,7 +50,7 @@ fn Options.detail(self) -> Detail {
 
 fn Options.new_report(self, model: Model) -> Report? {
   if not @report { return none }
-  Report.new(model, @warmup else 0)
+  Report.new(model, @warmup else 0, @every)
 }
 
 fn read_model(file: cli.FileOrDash) -> Model {
@@ -87,7 +85,7 @@ fn print_in_order(model: Model, detail: Detail, edit report: Report?) -> ProofOn
   while run.next() is some(visit) {
     invariant identical(run.model, model) and has_printed(model, run.visits, detail == :nothing)
 
-    report_visit(edit report, visit)
+    report_visit(model, edit report, visit)
     if detail != :nothing { Console.print(lines.event(model, visit)) }
   }
 
@@ -112,7 +110,7 @@ fn simulate_and_print(
     for at, happening in happenings {
       invariant has_printed(model, earlier + events_in(happenings[..at]), detail == :nothing)
 
-      if happening is :event(visit) { report_visit(edit report, visit) }
+      if happening is :event(visit) { report_visit(model, edit report, visit) }
       if detail == :everything or (detail == :history and happening is :event(_)) {
         Console.print(lines.happening(model, run.now(), happening))
       }
@@ -127,14 +125,22 @@ fn simulate_and_print(
   proof_only(run.told())
 }
 
-fn report_visit(edit wanted: Report?, visit: Visit) {
+fn report_visit(model: Model, edit wanted: Report?, visit: Visit) {
   edit report = wanted else return
+  print_slices(model, edit report, visit.arrival.time)
   report.add(visit)
 }
 
 fn finish_report(model: Model, edit wanted: Report?) {
   edit report = wanted else return
+  print_slices(model, edit report, end_of_time)
   for line in lines.whole_span(model, report.summary()) { Console.print(line) }
+}
+
+fn print_slices(model: Model, edit report: Report, up_to: Time) {
+  while report.next_slice(up_to) is some(slice) {
+    for line in lines.slice(model, slice) { Console.print(line) }
+  }
 }
 
 fn main() -> u8 {

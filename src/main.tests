@@ -179,13 +179,18 @@ test "an empty span has nothing to measure" with scenarios {
 
 test "the report's options are refused without it, or out of range" with scenarios {
   with_tool(() => {
-    for option in ["warmup 0", "quiet"] {
+    for option in ["warmup 0", "every 1", "quiet"] {
       outcome = run_command("pair.json --{option}")
       expect outcome.exit_code == 2 and outcome.stdout.is_empty()
       expect outcome.stderr.contains("--{option.cut(' ').0} needs --report")
     }
 
-    for option in ["warmup -1", "warmup 1000000000000000001"] {
+    for option in [
+      "warmup -1",
+      "warmup 1000000000000000001",
+      "every 0",
+      "every 1000000000000000001",
+    ] {
       outcome = run_command("pair.json --report --{option}")
       expect outcome.exit_code == 2 and outcome.stdout.is_empty()
     }
@@ -231,6 +236,38 @@ test "of the busiest stations, the bottleneck has the longest queue, and then is
       station   c from 0 to 8: came 2, done 1, holds 1, busy 100.00%, wait mean 3.50 max 7, queue mean 0.88 max 1
       station   d from 0 to 8: came 2, done 2, holds 0, busy 25.00%, wait mean 0.50 max 1, queue mean 0.13 max 1
       model     from 0 to 8: left 5, bottleneck b
+      """,
+  )
+}
+
+const sawmill = `
+  {"until": 1000000000000000000, "stations": [
+    {"name": "saw", "jobs": 3, "service": {"min": 4, "max": 4}, "next": ["ship"]},
+    {"name": "ship", "service": {"min": 1, "max": 1}},
+    {"name": "spare", "service": {"min": 1, "max": 1}}]}
+  `
+
+test "a slice comes before the first event at or after its end" with scenarios {
+  expect_output(
+    sawmill,
+    "--history --report --every 5",
+    """
+      event     time 0: job 0 reaches saw, waits 0, leaves for ship at 4
+      event     time 0: job 1 reaches saw, waits 4, leaves for ship at 8
+      event     time 0: job 2 reaches saw, waits 8, leaves for ship at 12
+      event     time 4: job 0 reaches ship, waits 0, leaves the model at 5
+      slice     saw from 0 to 5: came 3, done 1, holds 2, busy 100.00%, wait mean 4.00 max 8, queue mean 1.80 max 2
+      slice     ship from 0 to 5: came 1, done 1, holds 0, busy 20.00%, wait mean 0.00 max 0, queue mean 0.00 max 0
+      event     time 8: job 1 reaches ship, waits 0, leaves the model at 9
+      slice     saw from 5 to 10: came 0, done 1, holds 1, busy 100.00%, wait mean - max -, queue mean 0.60 max 1
+      slice     ship from 5 to 10: came 1, done 1, holds 0, busy 20.00%, wait mean 0.00 max 0, queue mean 0.00 max 0
+      event     time 12: job 2 reaches ship, waits 0, leaves the model at 13
+      slice     saw from 10 to 13: came 0, done 1, holds 0, busy 66.67%, wait mean - max -, queue mean 0.00 max 0
+      slice     ship from 10 to 13: came 1, done 1, holds 0, busy 33.33%, wait mean 0.00 max 0, queue mean 0.00 max 0
+      station   saw from 0 to 13: came 3, done 3, holds 0, busy 92.31%, wait mean 4.00 max 8, queue mean 0.92 max 2
+      station   ship from 0 to 13: came 3, done 3, holds 0, busy 23.08%, wait mean 0.00 max 0, queue mean 0.00 max 0
+      station   spare from 0 to 13: came 0, done 0, holds 0, busy 0.00%, wait mean - max -, queue mean 0.00 max 0
+      model     from 0 to 13: left 3, bottleneck saw
       """,
   )
 }

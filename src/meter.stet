@@ -21,6 +21,11 @@ pub type Meter { pub readonly so_far: Figures }
 
 pub fn Meter.new(from: Time) -> Meter { Meter { so_far: Figures { from, to: 0 } } }
 
+// Another meter for the same station, which counts nothing before this time.
+pub fn Meter.restarted(self, from: Time) -> Meter {
+  Meter { so_far: Figures { from, to: @so_far.to, holds: @so_far.holds } }
+}
+
 pub fn Meter.arrive(edit self, visit: Visit) {
   @so_far.extend_to(visit.arrival.time)
   @so_far.holds += 1

@@ -2,7 +2,7 @@
 // rules, and shares no code with the program.
 import ./meter { Figures }
 import ./model { Model, Time, Visit }
-import ./report { Summary }
+import ./report { Slice, Summary }
 
 // `visits` are those of one station.
 pub fn plain_figures(visits: [Visit], from: Time, to: Time) -> Figures {
@@ -51,4 +51,21 @@ pub fn plain_summary(model: Model, history: [Visit], start: Time) -> Summary? {
     left: history.count(visit => start < visit.leaves <= end and visit.next is none),
     bottleneck: ranking[0].2,
   }
+}
+
+pub fn plain_slices(model: Model, history: [Visit], start: Time, length: Int) -> List<Slice> {
+  end = plain_end(model, history)
+  var slices = List<Slice>(), from = start
+  while from < end {
+    var slice: Slice = []
+    for station in 0..model.stations.size {
+      figures = plain_figures(visits_at(history, station), from, min(from + length, end))
+      if figures.came != 0 or figures.done != 0 { slice.push((station, figures)) }
+    }
+
+    if not slice.is_empty() { slices.push(slice) }
+    from += length
+  }
+
+  slices
 }
