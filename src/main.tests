@@ -1,6 +1,6 @@
 // These tests run the real main on a simulated machine.
 import server/scenarios { CommandResult, run_command }
-import ./samples { workshop_source }
+import ./samples { Sample, workshop_source }
 
 const pair = `
   {"until": 6, "stations": [
@@ -270,4 +270,106 @@ test "a slice comes before the first event at or after its end" with scenarios {
       model     from 0 to 13: left 3, bottleneck saw
       """,
   )
+}
+
+test "jobs from before the warm-up count toward done, holds, busy and queue" with scenarios {
+  source = `
+    {"until": 11, "stations": [
+      {"name": "cut", "jobs": 4, "service": {"min": 2, "max": 2}, "next": ["glue"]},
+      {"name": "glue", "service": {"min": 5, "max": 5}}]}
+    `
+  expect_output(
+    source,
+    "--in-order --report --warmup 3 --every 3",
+    """
+      event     time 0: job 0 reaches cut, waits 0, leaves for glue at 2
+      event     time 0: job 1 reaches cut, waits 2, leaves for glue at 4
+      event     time 0: job 2 reaches cut, waits 4, leaves for glue at 6
+      event     time 0: job 3 reaches cut, waits 6, leaves for glue at 8
+      event     time 2: job 0 reaches glue, waits 0, leaves the model at 7
+      event     time 4: job 1 reaches glue, waits 3, leaves the model at 12
+      slice     cut from 3 to 6: came 0, done 2, holds 1, busy 100.00%, wait mean - max -, queue mean 1.33 max 2
+      slice     glue from 3 to 6: came 1, done 0, holds 2, busy 100.00%, wait mean 3.00 max 3, queue mean 0.67 max 1
+      event     time 6: job 2 reaches glue, waits 6, leaves the model at 17
+      event     time 8: job 3 reaches glue, waits 9, leaves the model at 22
+      slice     cut from 6 to 9: came 0, done 1, holds 0, busy 66.67%, wait mean - max -, queue mean 0.00 max 0
+      slice     glue from 6 to 9: came 2, done 1, holds 3, busy 100.00%, wait mean 7.50 max 9, queue mean 1.67 max 2
+      station   cut from 3 to 11: came 0, done 3, holds 0, busy 62.50%, wait mean - max -, queue mean 0.50 max 2
+      station   glue from 3 to 11: came 3, done 1, holds 3, busy 100.00%, wait mean 6.00 max 9, queue mean 1.38 max 2
+      model     from 3 to 11: left 1, bottleneck glue
+      """,
+  )
+}
+
+test "slices in which nothing comes or goes are skipped" with scenarios {
+  source = `
+    {"until": 1000000000000000000, "stations": [
+      {"name": "kiln", "jobs": 2, "service": {"min": 1000000000, "max": 1000000000}}]}
+    `
+  expect_output(
+    source,
+    "--report --every 1 --quiet",
+    """
+      slice     kiln from 0 to 1: came 2, done 0, holds 2, busy 100.00%, wait mean 500000000.00 max 1000000000, queue mean 1.00 max 1
+      slice     kiln from 999999999 to 1000000000: came 0, done 1, holds 1, busy 100.00%, wait mean - max -, queue mean 1.00 max 1
+      slice     kiln from 1999999999 to 2000000000: came 0, done 1, holds 0, busy 100.00%, wait mean - max -, queue mean 0.00 max 0
+      station   kiln from 0 to 2000000000: came 2, done 2, holds 0, busy 100.00%, wait mean 500000000.00 max 1000000000, queue mean 0.50 max 1
+      model     from 0 to 2000000000: left 2, bottleneck kiln
+      """,
+  )
+}
+
+test "a warm-up that lasts until the last job leaves has no slices" with scenarios {
+  expect_output(
+    sawmill,
+    "--report --warmup 13 --every 2 --quiet",
+    """
+      model     nothing to measure
+      """,
+  )
+}
+
+fn is_report(line: Str) -> Bool { line.cut(' ').0 is "slice" | "station" | "model" }
+
+fn number_after(line: Str, words: Str) -> Int? { (try line.cut_text(words).1).cut(':').0.to_int() }
+
+// Checks that nothing is reported on before it's settled, and that each slice is in its place.
+fn check_times(output: [Str]) {
+  var settled = 0, last_event = 0, last_reported = 0
+  for at, line in output {
+    if line.starts_with("settled ") {
+      settled = number_after(line, "up to time ") else end_of_time
+    } else if line.starts_with("event ") {
+      last_event = number_after(line, " time ") else panic("an event has a time")
+      expect last_event >= last_reported
+    } else if is_report(line) and number_after(line, " to ") is some(to) {
+      expect last_event < to <= settled
+      expect is_report(output[at + 1]) or output[at + 1].cut(' ').0 is "event" | "total"
+      last_reported = to
+    }
+  }
+}
+
+type Small = Int where 1 <= it <= 8
+
+test "the report is the same on any workers, is settled, and changes no other line" (
+  sample: Sample,
+  warmup: Small,
+  length: Small,
+  workers: Small,
+  seed: u8,
+) with scenarios {
+  with_tool(() => {
+    input = sample.source()
+    setup = "--workers {workers} --loss 30 --repeats 30 --outage 9 --seed {seed}"
+    wanted = "--report --warmup {warmup - 1} --every {length}"
+    outcome = run_command("- {setup} {wanted}", input: input)
+    output = outcome.stdout.lines()
+    expected = run_command("- --in-order --quiet {wanted}", input: input)
+    expect outcome.exit_code == 0 and output.filter(is_report) == expected.stdout.lines()
+    expect run_command("- --history --quiet {setup} {wanted}", input: input) == expected
+    expect output.filter(line => not is_report(line))
+      == run_command("- {setup}", input: input).stdout.lines()
+    check_times(output)
+  })
 }

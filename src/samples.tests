@@ -12,7 +12,9 @@ pub data StationSample { jobs: Few, shortest: Few, spread: Few, next: Routes }
 
 pub data Sample { until: Until, seed: Int, stations: StationSamples }
 
-pub fn Sample.model(self) -> Model { model_of(@until, @seed, @entries(other_routes: [])) }
+pub fn Sample.source(self) -> Text { source_of(@until, @seed, @entries(other_routes: [])) }
+
+pub fn Sample.model(self) -> Model { parse(@source()) }
 
 // The same stations, in a model with no end in sight, where each also has a way out. A last job
 // comes by long after the others have left.
@@ -21,7 +23,7 @@ pub fn Sample.open_model(self) -> Model {
     `{"name": "late", "jobs": 1, "service": {"min": 1000000000, "max": 1000000000}, "next": ["out"]}`,
     `{"name": "out", "service": {"min": 1, "max": 1}}`,
   ]
-  model_of(1_000_000_000_000_000_000, @seed, @entries(other_routes: [`"out"`]) + others)
+  parse(source_of(1_000_000_000_000_000_000, @seed, @entries(other_routes: [`"out"`]) + others))
 }
 
 fn Sample.entries(self, other_routes: List<Text>) -> List<Text> {
@@ -39,8 +41,8 @@ fn Sample.entries(self, other_routes: List<Text>) -> List<Text> {
   entries
 }
 
-fn model_of(until: Int, seed: Int, entries: [Text]) -> Model {
-  parse("\{\"until\": {until}, \"seed\": {seed}, \"stations\": [{entries.join(",")}]}")
+fn source_of(until: Int, seed: Int, entries: [Text]) -> Text {
+  "\{\"until\": {until}, \"seed\": {seed}, \"stations\": [{entries.join(",")}]}"
 }
 
 pub fn parse(source: [u8]) -> Model {

@@ -15,7 +15,8 @@ awk -v n=5000 'BEGIN {
 events=$(wc -l < expected)
 test "$events" -gt 500000
 
-"$PROGRAM" model.json --workers 16 --speed 40 --loss 25 --repeats 25 --delay 9 --outage 40 > out
+setup='--workers 16 --speed 40 --loss 25 --repeats 25 --delay 9 --outage 40'
+"$PROGRAM" model.json $setup > out
 grep '^event ' out | cmp - expected
 grep -q '^rollback ' out
 grep -q '^dropped ' out
@@ -29,3 +30,11 @@ awk '
 # Every saved state is released, and along the way, so that few are held at once.
 test "$(awk '$1 == "released" { total += $7 } END { print total }' out)" -eq "$events"
 test "$(awk '/most held at once/ { print $NF }' out)" -lt $((events / 10))
+
+# The report is the same as in order, and changes no other line.
+report='--report --warmup 30 --every 70'
+"$PROGRAM" model.json --in-order --quiet $report > expected
+test "$(grep -c '^station ' expected)" -eq 5000
+"$PROGRAM" model.json $setup $report > reported
+grep -E '^(slice|station|model) ' reported | cmp - expected
+grep -vE '^(slice|station|model) ' reported | cmp - out
