@@ -129,6 +129,10 @@ fn report_visit(model: Model, edit wanted: Report?, visit: Visit) {
   edit report = wanted else return
   print_slices(model, edit report, visit.arrival.time)
   report.add(visit)
+
+  // A quiet run prints so little that its slices could sit in a pipe's buffer until it ends. If any
+  // output is lost, that's still reported at exit.
+  if report.visit_count % 1000 == 0 { _ = Stdout.flush() }
 }
 
 fn finish_report(model: Model, edit wanted: Report?) {

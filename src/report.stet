@@ -24,6 +24,7 @@ pub type Report {
   slice_length: SliceLength?,
   end: Time = 0,  // Where the span ends if there are no more visits.
   left: Size = 0,
+  pub readonly visit_count: Size = 0,
   meters: List<Meter>,
   // A job has at most one. With a queue for each station, each would keep the room for its longest.
   departures: Heap<Departure> = Heap(),
@@ -48,6 +49,7 @@ pub fn Report.add(edit self, visit: Visit) {
   @meters[station].arrive(visit)
   if edit @slice_meters.get(station) is some(meter) { meter.arrive(visit) }
   @departures.push(Departure { time: visit.leaves, station }, comes_first)
+  @visit_count += 1
   @end = max(@end, min(visit.leaves, @until))
   if visit.next is none and @start < visit.leaves <= @until { @left += 1 }
 }
