@@ -69,6 +69,10 @@ spec fn has_printed(model: Model, visits: [Visit], is_quiet: Bool) -> Bool {
   }
 }
 
+spec fn has_printed_no_event() -> Bool {
+  Console.print.calls.filter(call => lines.is_event(call.args.t)).is_empty()
+}
+
 // Returns the history that it printed, for the proof.
 fn print_run(model: Model, options: Options) -> ProofOnly<List<Visit>> {
   claim is_history(model, result, end_of_time) and has_printed(model, result, options.quiet)
@@ -126,6 +130,8 @@ fn simulate_and_print(
 }
 
 fn report_visit(model: Model, edit wanted: Report?, visit: Visit) {
+  claim has_printed_no_event()
+
   edit report = wanted else return
   print_slices(model, edit report, visit.arrival.time)
   report.add(visit)
@@ -136,12 +142,16 @@ fn report_visit(model: Model, edit wanted: Report?, visit: Visit) {
 }
 
 fn finish_report(model: Model, edit wanted: Report?) {
+  claim has_printed_no_event()
+
   edit report = wanted else return
   print_slices(model, edit report, end_of_time)
   for line in lines.whole_span(model, report.summary()) { Console.print(line) }
 }
 
 fn print_slices(model: Model, edit report: Report, up_to: Time) {
+  claim has_printed_no_event()
+
   while report.next_slice(up_to) is some(slice) {
     for line in lines.slice(model, slice) { Console.print(line) }
   }
