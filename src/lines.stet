@@ -1,6 +1,6 @@
 // The lines that the command prints. Each begins with a word that says what kind it is.
 import ./mail { Tick }
-import ./meter { Figures }
+import ./figures { Figures }
 import ./model { Model, Time, Visit }
 import ./report { Slice, Summary }
 import ./simulation { Happening, Totals }

@@ -1,6 +1,6 @@
 // A slow, obvious way to work out the report from a whole history. It follows the words of the
 // rules, and shares no code with the program.
-import ./meter { Figures }
+import ./figures { Figures }
 import ./model { Model, Time, Visit }
 import ./report { Slice, Summary }
 

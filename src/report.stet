@@ -1,6 +1,7 @@
 // The report on the queues. It's given the settled history a visit at a time, and forgets each
 // visit once its job has left the station. Nothing here knows about workers.
-import ./meter { Figures, Meter }
+import ./figures { Figures }
+import ./meter { Meter }
 import ./model { Model, Time, Visit }
 
 const max_time = 1_000_000_000_000_000_000
