@@ -50,6 +50,35 @@ pub spec fn has_arrival(visits: [Visit], arrival: Arrival) -> Bool {
   any visit in visits { visit.arrival == arrival }
 }
 
+// Whether these follow the model's rules, and have all of its visits before a time, if not more.
+pub spec fn covers_history(model: Model, visits: [Visit], before: Int) -> Bool {
+  opaque
+
+  is_in_order(visits)
+    and are_served_in_turn(model, visits)
+    and (every visit in visits { is_due(model, visits, visit.arrival) })
+    and every arrival: Arrival {
+      if is_due(model, visits, arrival) and arrival.time < before { has_arrival(visits, arrival) }
+    }
+}
+
+// What's known of a visit of the history, and of those before it.
+pub spec fn comes_next(model: Model, earlier: [Visit], visit: Visit) -> Bool {
+  opaque
+
+  covers_history(model, earlier, visit.arrival.time)
+    and is_served_after(model, visit, earlier)
+    and last_time(earlier) <= visit.arrival.time < model.until
+}
+
+pub spec fn last_time(visits: [Visit]) -> Int { visits.last()?.arrival.time else 0 }
+
+pub proof fn each_comes_next(model: Model, visits: [Visit], before: Int, at: Int) {
+  require covers_history(model, visits, before), 0 <= at < visits.size
+  require visits[at].arrival.time <= before
+  claim comes_next(model, visits[..at], visits[at])
+}
+
 // What the rules above are for: a station never has two jobs at once, never starts one before it
 // has come, and serves them in the order that they came.
 pub proof fn stations_are_fair(

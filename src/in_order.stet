@@ -1,6 +1,7 @@
 // Runs a model on one worker, earliest arrival first, so that nothing is ever undone.
 import ./history {
-  are_served_in_turn, free_after, has_arrival, is_due, is_history, is_in_order, served_by,
+  are_served_in_turn, comes_next, free_after, has_arrival, is_due, is_history, is_in_order,
+  served_by,
 }
 import ./model { Arrival, Model, StationState, Visit }
 import ./timeline { end_of_time }
@@ -44,7 +45,7 @@ pub fn Run.new(model: Model) -> Run {
 pub fn Run.next(edit self) -> Visit? {
   claim identical(@model, old @model)
   claim if result is some(visit) {
-    @visits == old @visits + [visit]
+    @visits == old @visits + [visit] and comes_next(@model, old @visits, visit)
   } else {
     @visits == old @visits and is_history(@model, @visits, end_of_time)
   }

@@ -85,7 +85,7 @@ pub fn summary(totals: Totals) -> List<Text> {
 pub fn slice(model: Model, rows: Slice) -> List<Text> {
   claim every line in result { not is_event(line) }
 
-  rows.map(((station, figures)) => "slice     {figures_at(model, station, figures)}")
+  rows.map(row => "slice     {figures_at(model, row.station, row.figures)}")
 }
 
 // The report's last lines. There's no summary if the span is empty.

@@ -1,14 +1,14 @@
 import cli
 import io
 import system
-import ./history { is_history }
+import ./history { comes_next, is_history, last_time }
 import ./in_order
 import ./lines
 import ./model { Model, Time, Visit }
 import ./timeline { end_of_time }
 import ./network { Faults, Loss, Percent, Ticks }
 import ./report { Report, SliceLength, Warmup }
-import ./simulation { Setup, Simulation, Speed, WorkerCount, events_in }
+import ./simulation { Setup, Simulation, Speed, WorkerCount, event_comes_next, events_in }
 
 // Runs a queueing model on optimistic workers, over a faulty simulated network. Prints the settled
 // history, the rollbacks, the rounds and the saved states that are released.
@@ -73,6 +73,13 @@ spec fn has_printed_no_event() -> Bool {
   Console.print.calls.filter(call => lines.is_event(call.args.t)).is_empty()
 }
 
+// Any report has been given these visits, and has looked no further ahead.
+spec fn has_been_given(wanted: Report?, model: Model, visits: [Visit]) -> Bool {
+  if wanted is some(report) {
+    report.until == model.until and report.visits == visits and report.target == last_time(visits)
+  }
+}
+
 // Returns the history that it printed, for the proof.
 fn print_run(model: Model, options: Options) -> ProofOnly<List<Visit>> {
   claim is_history(model, result, end_of_time) and has_printed(model, result, options.quiet)
@@ -83,11 +90,13 @@ fn print_run(model: Model, options: Options) -> ProofOnly<List<Visit>> {
 }
 
 fn print_in_order(model: Model, detail: Detail, edit report: Report?) -> ProofOnly<List<Visit>> {
+  proved require has_been_given(report, model, [])
   claim is_history(model, result, end_of_time) and has_printed(model, result, detail == :nothing)
 
   var run = in_order.Run.new(model)
   while run.next() is some(visit) {
     invariant identical(run.model, model) and has_printed(model, run.visits, detail == :nothing)
+    invariant has_been_given(report, model, run.visits)
 
     report_visit(model, edit report, visit)
     if detail != :nothing { Console.print(lines.event(model, visit)) }
@@ -103,18 +112,25 @@ fn simulate_and_print(
   detail: Detail,
   edit report: Report?,
 ) -> ProofOnly<List<Visit>> {
+  proved require has_been_given(report, model, [])
   claim is_history(model, result, end_of_time) and has_printed(model, result, detail == :nothing)
 
   var run = Simulation.new(model, setup)
   while not run.is_over() {
     invariant run.runs(model) and has_printed(model, run.told(), detail == :nothing)
+    invariant has_been_given(report, model, run.told())
 
     spec earlier = run.told()
     happenings = run.tick(model)
     for at, happening in happenings {
       invariant has_printed(model, earlier + events_in(happenings[..at]), detail == :nothing)
+      invariant has_been_given(report, model, earlier + events_in(happenings[..at]))
 
-      if happening is :event(visit) { report_visit(model, edit report, visit) }
+      if happening is :event(visit) {
+        proof event_comes_next(run, model, earlier, happenings, at, visit)
+        report_visit(model, edit report, visit)
+      }
+
       if detail == :everything or (detail == :history and happening is :event(_)) {
         Console.print(lines.happening(model, run.now(), happening))
       }
@@ -130,6 +146,12 @@ fn simulate_and_print(
 }
 
 fn report_visit(model: Model, edit wanted: Report?, visit: Visit) {
+  proved require if wanted is some(report) {
+    has_been_given(wanted, model, report.visits) and comes_next(model, report.visits, visit)
+  }
+
+  claim if old wanted is some(report) { has_been_given(wanted, model, report.visits + [visit]) }
+  claim (wanted is none) == (old wanted is none)
   claim has_printed_no_event()
 
   edit report = wanted else return
@@ -150,6 +172,9 @@ fn finish_report(model: Model, edit wanted: Report?) {
 }
 
 fn print_slices(model: Model, edit report: Report, up_to: Time) {
+  proved require report.target <= up_to
+  claim report.has_reached(up_to) and report.visits == old report.visits
+  claim report.until == old report.until
   claim has_printed_no_event()
 
   while report.next_slice(up_to) is some(slice) {

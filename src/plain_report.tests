@@ -2,7 +2,7 @@
 // rules, and shares no code with the program.
 import ./figures { Figures }
 import ./model { Model, Time, Visit }
-import ./report { Slice, Summary }
+import ./report { Row, Slice, Summary }
 
 // `visits` are those of one station.
 pub fn plain_figures(visits: [Visit], from: Time, to: Time) -> Figures {
@@ -60,7 +60,7 @@ pub fn plain_slices(model: Model, history: [Visit], start: Time, length: Int) ->
     var slice: Slice = []
     for station in 0..model.stations.size {
       figures = plain_figures(visits_at(history, station), from, min(from + length, end))
-      if figures.came != 0 or figures.done != 0 { slice.push((station, figures)) }
+      if figures.came != 0 or figures.done != 0 { slice.push(Row { station, figures }) }
     }
 
     if not slice.is_empty() { slices.push(slice) }

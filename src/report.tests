@@ -38,7 +38,7 @@ test "no job is lost or counted twice" (sample: Sample, warmup: Early, length: S
     var came = 0, done = 0
     held = visits_at(history, station).count(visit => visit.arrival.time < warmup < visit.leaves)
     for slice in slices {
-      (_, figures) = slice.first_where(row => row.0 == station) else continue
+      figures = slice.first_where(row => row.station == station)?.figures else continue
       came += figures.came
       done += figures.done
       expect figures.holds == held + came - done

@@ -1,7 +1,7 @@
 // Drives a cluster over the simulated network, a tick at a time, and says what happens.
 import random
 import ./cluster { Cluster, News, Packet, released_are_history }
-import ./history { is_history }
+import ./history { comes_next, each_comes_next, is_history }
 import ./mail { Tick }
 import ./merge { Merge }
 import ./model { Model, Time, Visit }
@@ -184,4 +184,25 @@ fn Simulation.record(edit self, news: News) -> Happening? {
       :round_over(round, settled)
     }
   }
+}
+
+// Each event of a tick is settled, and is the next one of the history.
+pub proof fn event_comes_next(
+  run: Simulation,
+  model: Model,
+  earlier: [Visit],
+  happenings: [Happening],
+  at: Int,
+  visit: Visit,
+) {
+  require run.runs(model), run.told() == earlier + events_in(happenings)
+  require 0 <= at < happenings.size, happenings[at] is :event(told) and told == visit
+  claim comes_next(model, earlier + events_in(happenings[..at]), visit)
+  claim visit.arrival.time < run.cluster.coordinator.settled
+
+  before = earlier + events_in(happenings[..at])
+  prove events_in(happenings)
+    == events_in(happenings[..at]) + [visit] + events_in(happenings[at + 1..])
+  prove run.told()[..before.size] == before and run.told()[before.size] == visit
+  each_comes_next(model, run.told(), run.merge.complete_before, before.size)
 }
