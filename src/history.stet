@@ -67,6 +67,7 @@ pub spec fn comes_next(model: Model, earlier: [Visit], visit: Visit) -> Bool {
   opaque
 
   covers_history(model, earlier, visit.arrival.time)
+    and is_due(model, earlier, visit.arrival)
     and is_served_after(model, visit, earlier)
     and last_time(earlier) <= visit.arrival.time < model.until
 }

@@ -164,15 +164,25 @@ fn report_visit(model: Model, edit wanted: Report?, visit: Visit) {
 }
 
 fn finish_report(model: Model, edit wanted: Report?) {
+  proved require if wanted is some(report) {
+    report.until == model.until and is_history(model, report.visits, end_of_time)
+  }
+
   claim has_printed_no_event()
 
   edit report = wanted else return
   print_slices(model, edit report, end_of_time)
-  for line in lines.whole_span(model, report.summary()) { Console.print(line) }
+  print_summary(model, report)
 }
 
 fn print_slices(model: Model, edit report: Report, up_to: Time) {
-  proved require report.target <= up_to
+  proved require report.target <= up_to and report.knows_up_to(up_to, model)
+  claim before lines.slice(_, rows) {
+    every row in rows {
+      row.figures.to <= up_to and (old report).is_settled_row(row, model)
+    }
+  }
+
   claim report.has_reached(up_to) and report.visits == old report.visits
   claim report.until == old report.until
   claim has_printed_no_event()
@@ -180,6 +190,15 @@ fn print_slices(model: Model, edit report: Report, up_to: Time) {
   while report.next_slice(up_to) is some(slice) {
     for line in lines.slice(model, slice) { Console.print(line) }
   }
+}
+
+fn print_summary(model: Model, report: Report) {
+  proved require is_history(model, report.visits, end_of_time) and report.until == model.until
+  proved require report.has_reached(end_of_time)
+  claim before lines.whole_span(_, summary) { report.is_summed_up_by(summary) }
+  claim has_printed_no_event()
+
+  for line in lines.whole_span(model, report.summary()) { Console.print(line) }
 }
 
 fn main() -> u8 {

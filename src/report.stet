@@ -3,7 +3,7 @@
 part report_terms
 
 import ./figures { Figures }
-import ./history { free_after }
+import ./history { covers_history, free_after }
 import ./meter { Meter, last_leaving }
 import ./model { Model, Time, Visit }
 import ./timeline { end_of_time }
@@ -225,10 +225,7 @@ fn Report.slice_around(self, time: Time) -> Time? {
 // Returns none if the span is empty.
 pub fn Report.summary(self) -> Summary? {
   proved require @has_reached(end_of_time)
-  spec end = span_end(@visits, @until)
-  claim (result is none) == (end <= @start)
-  claim if result is some(summary) { summary.describes(@visits, @start, end) }
-  claim if result is some(summary) and @slice_length is not none { summary.adds_up(@rows) }
+  claim @is_summed_up_by(result)
 
   if @end <= @start { return none }
   proof meters_are_told(self, @end)

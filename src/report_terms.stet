@@ -22,7 +22,7 @@ pub spec fn Report.has_reached(self, time: Int) -> Bool {
 // The latest that a job leaves a station, or else `until` if that's sooner.
 spec fn span_end(visits: [Visit], until: Int) -> Int {
   claim every visit in visits { min(visit.leaves, until) <= result }
-  claim result <= max(until, 0)
+  claim 0 <= result <= max(until, 0)
 
   last = visits.last() else return 0
   max(span_end(visits[..visits.size - 1], until), min(last.leaves, until))
@@ -71,7 +71,16 @@ spec fn is_bottleneck(stations: [Figures], station: Int) -> Bool {
   }
 }
 
-pub spec fn Summary.describes(self, visits: [Visit], from: Int, to: Int) -> Bool {
+// Whether this is the summary of the visits that it has been given. An empty span has none.
+pub spec fn Report.is_summed_up_by(self, measured: Summary?) -> Bool {
+  end = span_end(@visits, @until)
+  summary = measured else return end <= @start
+  end > @start
+    and summary.describes(@visits, @start, end)
+    and if @slice_length is not none { summary.adds_up(@rows) }
+}
+
+spec fn Summary.describes(self, visits: [Visit], from: Int, to: Int) -> Bool {
   @left == left_in(visits, from, to)
     and is_bottleneck(@stations, @bottleneck)
     and every station, figures in @stations {
@@ -80,7 +89,7 @@ pub spec fn Summary.describes(self, visits: [Visit], from: Int, to: Int) -> Bool
 }
 
 // Each station's slices add up to its came and its done.
-pub spec fn Summary.adds_up(self, rows: [Row]) -> Bool {
+spec fn Summary.adds_up(self, rows: [Row]) -> Bool {
   every station, figures in @stations {
     came_in_rows(rows, station) == figures.came and done_in_rows(rows, station) == figures.done
   }
@@ -111,6 +120,22 @@ pub spec fn Report.is_right_row(self, row: Row, time: Int) -> Bool {
     and figures.to == min(figures.from + length, span_end(@visits, @until))
     and figures.came + figures.done > 0
     and figures.describe(visits_to(@visits, row.station))
+}
+
+// The same, where the visits are known to be the model's history up to the row's end. Only the end
+// of the whole history's span cuts a slice short.
+pub spec fn Report.is_settled_row(self, row: Row, model: Model) -> Bool {
+  @is_right_row(row, end_of_time)
+    and covers_history(model, @visits, row.figures.to)
+    and (row.figures.to == row.figures.from + (@slice_length else 0)
+      or covers_history(model, @visits, end_of_time))
+}
+
+// It has been given the model's history up to this time, which is in the span or is the end of
+// time.
+pub spec fn Report.knows_up_to(self, time: Int, model: Model) -> Bool {
+  covers_history(model, @visits, time)
+    and (time == end_of_time or time <= span_end(@visits, @until))
 }
 
 spec fn is_row_of(row: Row, meters: Map<Size, Meter>, to: Int) -> Bool {
