@@ -161,7 +161,6 @@ proof fn stays_steady(visits: [Visit], from: Int, now: Int, to: Int) {
 
   if to == now { return }
   stays_steady(visits, from, now, to - 1)
-  prove staying_after(visits, to - 1) == held
 }
 
 proof fn no_more_come(visits: [Visit], from: Int, a: Int, b: Int) {
@@ -176,6 +175,7 @@ proof fn joins_queue(visits: [Visit], now: Int, visit: Visit) {
   require visit.starts == max(visit.arrival.time, last_leaving(visits)), visit.leaves > visit.starts
   claim are_queued(visits + [visit], visit.arrival.time)
 
+  // The new job waits for just as long as an earlier one is there.
   prove every time: Int {
     if time >= visit.arrival.time { (staying_after(visits, time) > 0) == (time < visit.starts) }
   }

@@ -203,6 +203,5 @@ pub proof fn event_comes_next(
   before = earlier + events_in(happenings[..at])
   prove events_in(happenings)
     == events_in(happenings[..at]) + [visit] + events_in(happenings[at + 1..])
-  prove run.told()[..before.size] == before and run.told()[before.size] == visit
   each_comes_next(model, run.told(), run.merge.complete_before, before.size)
 }
