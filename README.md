@@ -42,6 +42,32 @@ A station serves one job at a time, in the order that they came, for a random ti
 it likelier. `jobs` are waiting at time 0, and nothing arrives at `until` or later. `seed`, which
 is 1 if it's left out, decides the random choices, so the history depends on this file alone.
 
+## The report
+
+`--report` shows where jobs wait. It adds lines like these to any run, and changes no other line.
+
+    slice     saw from 0 to 5: came 3, done 1, holds 2, busy 100.00%, wait mean 4.00 max 8, queue mean 1.80 max 2
+    station   saw from 0 to 13: came 3, done 3, holds 0, busy 92.31%, wait mean 4.00 max 8, queue mean 0.92 max 2
+    model     from 0 to 13: left 3, bottleneck saw
+
+The measured span starts at 0, or at `--warmup T`. It ends at `until`, or when every job has left the
+model. `--every N` also cuts it into slices, which are printed as the history passes them, with a
+line for each station that a job came to or left. `--quiet` prints only the report.
+
+| From A to B | |
+|-|-|
+| came | The station's visits with A ≤ arrival < B |
+| done | Those with A < leaving ≤ B |
+| holds | Those with arrival < B < leaving |
+| busy | The share of the time that it spent serving |
+| wait | The mean and longest wait of the visits that came, each in full |
+| queue | The mean and greatest number of jobs waiting, over the whole times A to B−1 |
+| left | The done visits whose job left the model |
+| bottleneck | The busiest station. Ties go to the longer mean queue, and then to the earlier station |
+
+Means are exact, and are shown with two decimals, with halves rounded up. If the span is empty, the
+report is just `model     nothing to measure`.
+
 ## How it works
 
 | In src/ | |
@@ -55,6 +81,8 @@ is 1 if it's left out, decides the random choices, so the history depends on thi
 | cluster | All the nodes together |
 | safety, delivery, settled | Why the settled time is safe, each message comes once, and the settled steps are the history |
 | network, simulation, merge | The faults, the ticks that drive it all, and one history from the workers' released steps |
+| figures | What a station's figures are |
+| meter, report, report_terms | One station's running figures, the span and its slices, and the terms that their claims use |
 
 In a round, each worker reports the earliest time among its waiting events and its messages that
 have no receipt yet. The least report is the settled time. A receipt says which round its sender has
@@ -70,8 +98,9 @@ ahead until some is. That lets the cancellation catch up.
 **The settled history equals the run in order.** A model has only one history: its first jobs come,
 each station serves its jobs one at a time in the order that they came, each visit leads to the
 job's next arrival, and nothing else happens. With or without `--in-order`, a run that ends has
-printed one `event` line for each visit of that history, in order, and no other. After every tick,
-the events that a simulation has given out are that history up to a settled time.
+printed one `event` line for each visit of that history, in order, and no other, or none with
+`--quiet`. After every tick, the events that a simulation has given out are that history up to a
+settled time.
 
 For any number of workers, and any loss, repetition, delay or order of packets:
 
@@ -90,12 +119,23 @@ For any number of workers, and any loss, repetition, delay or order of packets:
 - A worker runs its events in order, its messages to itself cause no rollback, and a rollback leaves
   each station just as the remaining events left it.
 
+**The report's figures are what the settled history gives,** in order or on any workers. That covers
+came, done, holds, the time spent busy, the total and greatest wait and queue, left and the
+bottleneck. Turning the totals into means and percentages is only tested.
+
+- A slice is only reported once the history before its end is settled, and the whole span once all
+  of it is. No later visit would change a slice's figures.
+- A station's slices add up to its came and done. Each one's holds is what the station held before,
+  plus came, less done.
+
 ### Where the proofs stop
 
 - They say nothing of a step that panics, and don't show that a run ends. Indexes and arithmetic
   that the compiler can't prove safe are checked at run time.
 - They begin with the model as it was read, and end with the calls that print. An `event` line is
   whatever `lines.event` makes of its visit, and `main` is trusted to start just one run.
+- The report's begin with its warm-up and slice length, and end with the figures that are handed to
+  `lines`. They take the span to end at `until`, or at the last departure from a station if sooner.
 - They take the random draws as given. Of a draw, it's proved only that the service time is in its
   range, and that the route is one of the station's if it has any.
 
@@ -108,7 +148,10 @@ For any number of workers, and any loss, repetition, delay or order of packets:
 - The draws are fair, and differ with the model's seed and with the station.
 - Each fault comes as often as asked and touches every kind of packet, and an outage cuts off just
   one worker.
-- The options, the wording of every line, and all that's in the lines other than `event`.
+- The options, the wording of every line, and all that's in the lines about workers and totals.
+- Each of the report's lines is printed, in its place, and is rounded correctly. The span ends when
+  every job has left the model. The figures are also compared with a plain version.
+- The report's empty slices and idle stations cost no time, and its slices reach a pipe during the run.
 - No two visits read alike, whatever the stations are named.
 
 The history is also compared with a separate simulator that has real queues and makes its own draws,
@@ -116,3 +159,7 @@ which would show a slip in the definition above, and with `--in-order` on a mode
 
 The largest run so far had 100,000 stations, 64 workers and 9.8 million settled events, and took
 about a minute and 170 MB. The workers are simulated on one core, so `--in-order` is faster: 7 s.
+
+The report's memory was measured by hand. A small model took under 2 MB for half a million events, and
+also for 50 million. With 100,000 stations, 64 workers and 5.8 million events, `--report --every 1`
+took 25 s and 210 MB.
