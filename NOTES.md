@@ -1,7 +1,10 @@
 # Notes
 
 ## Open questions about the spec
-None.
+- May a worker pass `--max-states N` when it has more than N events at one time? None of their states
+  can be released until all of them have run (rules 3 and 4), so if it waited, the run would never
+  end (rule 6). So an event at the settled time isn't taken as running ahead, and is always run. A
+  worker that starts with 1,000 jobs holds 1,000 states, whatever N is.
 
 ## Rules that must always hold
 1. The settled history is the one that I'd get by running the same model in order on one worker.
@@ -19,6 +22,10 @@ None.
     holds is what the station held before, plus came, less done.
 11. Slices and stations that print nothing cost no time, and the report's memory doesn't grow with
     the length of the history.
+12. Running ahead never takes a worker past `--max-states`. It holds more saved states than that only
+    if all of them are at the settled time that it has heard of.
+13. `--max-states` changes no line of the settled history or of the report. A run that never reaches
+    the limit prints just what it would without it.
 
 ## Other rules that a user would notice
 - The network never changes a packet, and no node crashes or loses its memory.
