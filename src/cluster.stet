@@ -9,7 +9,7 @@ import ./mail { Letter, LetterId, Tick }
 import ./model { Arrival, Model, Time, Visit, job_begins_once }
 import ./rounds { Coordinator, Poll, Report }
 import ./timeline { Event, Message, Step, state_by_visits }
-import ./worker { Effect, Receipt, Worker, share_out }
+import ./worker { Effect, Receipt, StateLimit, Worker, share_out }
 
 pub type Packet = letter(Letter) | receipt(Receipt) | poll(Poll) | report(Report)
 
@@ -124,12 +124,18 @@ pub fn Cluster.new(model: Model, workers: Size) -> Cluster {
 }
 
 // Returns false if the worker has no event that it may run.
-pub fn Cluster.run_next(edit self, worker: Size, model: Model, window: Time? = none) -> Bool {
+pub fn Cluster.run_next(
+  edit self,
+  worker: Size,
+  model: Model,
+  window: Time? = none,
+  max_states: StateLimit? = none,
+) -> Bool {
   proved require identical(model, @model)
   claim identical(@sent, old @sent)
 
   spec before = @workers
-  has_run = @workers[worker].run_next(model, window)
+  has_run = @workers[worker].run_next(model, window, max_states)
   proof agree_after_work(before, @workers, worker)
   has_run
 }

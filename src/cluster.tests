@@ -9,6 +9,7 @@ import ./timeline { end_of_time }
 type Trial {
   model: Model,
   cluster: Cluster,
+  max_states: StateLimit?,
   now: Tick = 0,
   in_flight: List<Packet> = [],
   ever_sent: List<Packet> = [],
@@ -50,7 +51,9 @@ fn Trial.timeout(self) -> Tick { 60 + @in_flight.size }
 fn Trial.take_step(edit self, edit dice: random.Rng) {
   worker = dice.below(@cluster.workers.size)
   match dice.below(20) {
-    0..=3 => { _ = @cluster.run_next(worker, @model) }
+    0..=3 => {
+      _ = @cluster.run_next(worker, @model, max_states: @max_states)
+    }
     4..=6 => @send(@cluster.due_letters(worker, @now, timeout: @timeout()))
     7 => @send(@cluster.poll())
     8 => if dice.choice(@ever_sent) is some(packet) { @deliver(packet) }
@@ -73,11 +76,21 @@ fn Trial.check_settled_time(edit self) {
   }
 }
 
-fn try_out(model: Model, workers: Size, seed: Int) {
-  var trial = Trial { model, cluster: Cluster.new(model, workers) }, dice = random.new(seed)
+fn Trial.check_states_held(self) {
+  most = @max_states else return
+  for worker in @cluster.workers {
+    held = worker.timeline.done
+    expect held.size <= most or held.all(step => step.event.time() == worker.settled)
+  }
+}
+
+fn try_out(model: Model, workers: Size, seed: Int, max_states: StateLimit? = none) {
+  var trial = Trial { model, cluster: Cluster.new(model, workers), max_states }
+  var dice = random.new(seed)
   while trial.cluster.released_before() < end_of_time {
     trial.take_step(edit dice)
     trial.check_settled_time()
+    trial.check_states_held()
     expect trial.now < 1_000_000
   }
 
@@ -89,6 +102,17 @@ type Workers = Int where 1 <= it <= 4
 
 test "the rules hold whatever the network does" (sample: Sample, workers: Workers, seed: Int) {
   try_out(sample.model(), workers, seed)
+}
+
+type FewStates = Int where 1 <= it <= 5
+
+test "the rules hold under a limit on saved states" (
+  sample: Sample,
+  workers: Workers,
+  seed: Int,
+  max_states: FewStates,
+) {
+  try_out(sample.model(), workers, seed, max_states)
 }
 
 // With few jobs, one letter is often all that holds the settled time back.

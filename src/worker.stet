@@ -39,6 +39,8 @@ pub type Effect =
 // fewer.
 const patience = 100
 
+pub type StateLimit = Int where 1 <= it <= 1_000_000_000
+
 pub type Worker {
   pub readonly id: Size,
   pub readonly layout: Layout,
@@ -122,9 +124,15 @@ pub fn share_out(model: Model, count: Size) -> List<Worker> {
 }
 
 // Runs the earliest event that this worker knows of. Returns false if there's none, or if it's more
-// than `window` past the settled time, or past it at all while the worker is wary. The earliest
-// event of all is never held back for good, since the rounds bring the settled time right up to it.
-pub fn Worker.run_next(edit self, model: Model, window: Time? = none) -> Bool {
+// than `window` past the settled time, or past it at all while the worker is wary or holds
+// `max_states` saved states. The earliest event of all is never held back for good, since the
+// rounds bring the settled time right up to it.
+pub fn Worker.run_next(
+  edit self,
+  model: Model,
+  window: Time? = none,
+  max_states: StateLimit? = none,
+) -> Bool {
   proved require identical(model, @timeline.model), @owes_nothing()
   claim @has_only_worked(old self) and @stays_clear(old self, end_of_time)
   claim @has_heard_nothing(old self)
@@ -132,7 +140,9 @@ pub fn Worker.run_next(edit self, model: Model, window: Time? = none) -> Bool {
   // An event at the settled time is always run.
   claim if (old @timeline).next_time() <= @settled < end_of_time { result }
 
-  if @is_wary and @timeline.next_time() > @settled { return false }
+  // Even a full worker runs such an event, since none of its states can be released until it has.
+  is_full = max_states is some(most) and @timeline.done.size >= most
+  if (@is_wary or is_full) and @timeline.next_time() > @settled { return false }
   if window is some(limit) and @timeline.next_time() - @settled > limit { return false }
   step = @timeline.run_next(model) else return false
   if step.caused is some(event) { _ = @send(Message { kind: :event, event }) }

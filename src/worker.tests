@@ -112,6 +112,33 @@ test "a window holds a worker back until more is settled" {
   expect worker.timeline.next_time() == 13
 }
 
+test "a full worker waits until a release leaves it fewer states" {
+  var workers = share_out(junction(), 1)
+  edit worker = workers[0]
+  while worker.run_next(junction(), max_states: 3) {}
+  expect worker.timeline.done.map(step => step.event.time()) == [0, 0, 1]
+  _ = worker.receive_poll(Poll { to: 0, round: 1, settled: 1 })
+  while worker.run_next(junction(), max_states: 3) {}
+  expect worker.timeline.done.map(step => step.event.time()) == [1, 5, 7]
+}
+
+test "a full worker still rolls back, and then goes on" {
+  var workers = share_out(junction(), 4)
+  _ = workers[2].receive_letter(workers[0].run_all()[0])
+  expect workers[2].run_next(junction(), max_states: 1)
+  expect workers[2].receive_letter(workers[1].run_all()[0]).1
+    == :rollback(undone: 1, cancellations_sent: 1)
+  while workers[2].run_next(junction(), max_states: 1) {}
+  expect workers[2].timeline.done.map(step => step.event.time()) == [1]
+}
+
+test "a full worker runs the events at the settled time, and no later one" {
+  var workers = share_out(junction(), 1)
+  edit worker = workers[0]
+  while worker.run_next(junction(), max_states: 1) {}
+  expect worker.timeline.done.map(step => step.event.time()) == [0, 0]
+}
+
 // The worker at `merge`, once it has run and undone this many events that were sent by mistake.
 fn misled(mistakes: Size) -> Worker {
   var worker = share_out(junction(), 4)[2]
