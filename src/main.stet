@@ -9,6 +9,7 @@ import ./timeline { end_of_time }
 import ./network { Faults, Loss, Percent, Ticks }
 import ./report { Report, SliceLength, Warmup }
 import ./simulation { Setup, Simulation, Speed, WorkerCount, event_comes_next, events_in }
+import ./worker { StateLimit }
 
 // Runs a queueing model on optimistic workers, over a faulty simulated network. Prints the settled
 // history, the rollbacks, the rounds and the saved states that are released.
@@ -17,6 +18,7 @@ data Options {
   workers: WorkerCount = 3,  // how many workers share the stations
   speed: Speed = 4,          // the most events that a worker runs in a tick
   window: Time?,             // run no event that's further than this past the settled time
+  max_states: StateLimit?,   // stop a worker running ahead while it holds this many saved states
   period: Ticks = 10,        // ticks between the coordinator's polls
   loss: Loss = 10,           // percent of packets that are lost
   repeats: Percent = 5,      // percent of packets that come twice
@@ -38,7 +40,15 @@ Options is cli.Cli { model as "MODEL", warmup as "--warmup T" }
 
 fn Options.setup(self) -> Setup {
   faults = Faults { loss: @loss, repeats: @repeats, delay: @delay, outage: @outage }
-  Setup { workers: @workers, speed: @speed, window: @window, period: @period, faults, seed: @seed }
+  Setup {
+    workers: @workers,
+    speed: @speed,
+    window: @window,
+    max_states: @max_states,
+    period: @period,
+    faults,
+    seed: @seed,
+  }
 }
 
 // What's printed besides the report.

@@ -78,7 +78,7 @@ test "a run repeats exactly, and each option changes the run but not the history
     expect run_command("workshop.json") == usual
     for option in [
       "workers 5", "speed 1", "window 2", "period 3", "loss 60", "repeats 90", "delay 20",
-      "outage 9", "seed 2",
+      "outage 9", "seed 2", "max-states 2",
     ] {
       expect run_command("workshop.json --{option}").stdout != usual.stdout
       expect run_command("workshop.json --history --{option}") == history
@@ -371,5 +371,33 @@ test "the report is the same on any workers, is settled, and changes no other li
     expect output.filter(line => not is_report(line))
       == run_command("- {setup}", input: input).stdout.lines()
     check_times(output)
+  })
+}
+
+test "a limit on states that isn't from 1 to 10^9 is refused" with scenarios {
+  with_tool(() => {
+    for value in ["0", "-1", "1000000001", "99999999999999999999", "1.5", "many", ""] {
+      outcome = run_command("pair.json --max-states {value}")
+      expect outcome.exit_code == 2 and outcome.stdout.is_empty()
+      expect outcome.stderr.lines()[0].contains("--max-states")
+    }
+  })
+}
+
+test "a limit on states changes no event or figure, and nothing at all if it isn't reached" (
+  sample: Sample,
+  most: Small,
+  workers: Small,
+  seed: u8,
+) with scenarios {
+  with_tool(() => {
+    input = sample.source()
+    command = "- --workers {workers} --loss 30 --outage 9 --seed {seed} --report --every 4"
+    expect run_command("{command} --history --max-states {most}", input: input)
+      == run_command("{command} --in-order", input: input)
+
+    usual = run_command(command, input: input)
+    held = usual.stdout.lines().filter_map(line => number_after(line, "most held at once "))[0]
+    expect run_command("{command} --max-states {held + 1}", input: input) == usual
   })
 }

@@ -7,15 +7,17 @@ import ./merge { Merge }
 import ./model { Model, Time, Visit }
 import ./network { Faults, Network, Ticks, Traffic }
 import ./timeline { Message, end_of_time }
+import ./worker { StateLimit }
 
 pub type WorkerCount = Int where 1 <= it <= 10_000
 pub type Speed = Int where 1 <= it <= 1_000_000
 
 pub data Setup {
   workers: WorkerCount,
-  speed: Speed,          // In each tick, a worker runs from none to this many events.
-  window: Time? = none,  // How far past the settled time a worker may run.
-  period: Ticks,         // How often the coordinator polls.
+  speed: Speed,                    // In each tick, a worker runs from none to this many events.
+  window: Time? = none,            // How far past the settled time a worker may run.
+  max_states: StateLimit? = none,  // How many saved states stop a worker from running ahead.
+  period: Ticks,                   // How often the coordinator polls.
   faults: Faults,
   seed: Int,
 }
@@ -153,7 +155,7 @@ fn Simulation.work(edit self, worker: Size, model: Model) {
   proved require @runs(model)
 
   for _ in 0..@dice.between(0, @setup.speed) {
-    if not @cluster.run_next(worker, model, @setup.window) { break }
+    if not @cluster.run_next(worker, model, @setup.window, @setup.max_states) { break }
     @counts.events_run += 1
   }
 

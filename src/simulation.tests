@@ -45,6 +45,7 @@ data SmallSetup {
   workers: Small,
   speed: Small,
   window: Small?,
+  max_states: Small?,
   period: Small,
   loss: ModestLoss,
   repeats: Percent,
@@ -54,9 +55,18 @@ data SmallSetup {
 }
 
 fn SmallSetup.setup(self) -> Setup {
-  SmallSetup { workers, speed, window, period, loss, repeats, delay, outage, seed } = self
+  SmallSetup { workers, speed, window, max_states, period, loss, repeats, delay, outage, seed } =
+    self
   faults = Faults { loss, repeats, delay, outage: outage.map(length => Ticks(length)) }
-  Setup { workers, speed, window: window.map(limit => Time(limit)), period, faults, seed }
+  Setup {
+    workers,
+    speed,
+    window: window.map(limit => Time(limit)),
+    max_states: max_states.map(most => StateLimit(most)),
+    period,
+    faults,
+    seed,
+  }
 }
 
 test "the settled history is that of one worker" (sample: Sample, small: SmallSetup) {
@@ -74,6 +84,7 @@ test "a run ends at the extremes too" {
     Setup { ..usual, faults: Faults { ..rough, outage: 1, delay: 1 }, period: 2, workers: 1 },
     Setup { ..usual, workers: 200 },
     Setup { ..usual, window: 0 },
+    Setup { ..usual, max_states: 1, speed: 1_000_000 },
     Setup { ..usual, speed: 1_000_000, period: 10_000 },
   )
   _ = check(workshop(), setup)
@@ -82,6 +93,16 @@ test "a run ends at the extremes too" {
 test "several workers do roll back, and one alone never does" {
   expect check(workshop(), usual).rollbacks > 0
   expect check(workshop(), Setup { ..usual, workers: 1 }).rollbacks == 0
+}
+
+test "no speed carries a worker past its limit, which is its own" (small: SmallSetup, most: Small) {
+  model = parse(`
+    {"until": 100, "stations": [
+      {"name": "quick", "jobs": 1, "service": {"min": 1, "max": 1}, "next": ["quick"]},
+      {"name": "slow", "jobs": 1, "service": {"min": 2, "max": 2}, "next": ["slow"]}]}
+    `)
+  setup = Setup { ..small.setup(), workers: 2, speed: 1_000_000, window: none, max_states: most }
+  expect check(model, setup).most_states_held == 2 * most
 }
 
 test "the seed decides both the faults and the workers' pace" {
@@ -128,12 +149,14 @@ test "a run ends soon after its last job has left, however late the model's end 
 // event is settled, the run is feeding on its own mistakes, and will take as long as the gap is
 // wide.
 test "a stretch of time with no events is soon crossed" (sample: Sample, small: SmallSetup) {
-  // Mistakes are commonest where workers are fast, and nothing holds them back.
+  // Mistakes are commonest where workers are fast, and nothing holds them back. A limit on states
+  // makes them rarer, but then a worker takes longer to turn wary.
   setup = Setup {
     ..small.setup(),
     workers: small.workers + 2,
     speed: 4 * small.speed,
     window: none,
+    max_states: each(none, small.setup().max_states),
   }
 
   var settled = 0, moves_since_event = 0
