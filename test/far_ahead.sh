@@ -13,3 +13,10 @@ END
 timeout 60 "$PROGRAM" model.json | tail -n 4 > totals
 grep -q 'events run 4800000, undone 0, settled 4800000$' totals
 test "$(awk '/most held at once/ { print $NF }' totals)" -gt 600000
+
+# With a limit, the worker that's ahead fills up and stays full, and the other holds only a few.
+timeout 60 "$PROGRAM" model.json --max-states 1000 | tail -n 4 > totals
+grep -q 'events run 4800000, undone 0, settled 4800000$' totals
+held=$(awk '/most held at once/ { print $NF }' totals)
+test "$held" -gt 1000
+test "$held" -lt 2000

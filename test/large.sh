@@ -31,6 +31,9 @@ awk '
 test "$(awk '$1 == "released" { total += $7 } END { print total }' out)" -eq "$events"
 test "$(awk '/most held at once/ { print $NF }' out)" -lt $((events / 10))
 
+# A run ends even if each worker has far more events at one time than its limit on states.
+"$PROGRAM" model.json $setup --history --max-states 1 | cmp - expected
+
 # The report is the same as in order, and changes no other line.
 report='--report --warmup 30 --every 70'
 "$PROGRAM" model.json --in-order --quiet $report > expected
