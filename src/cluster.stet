@@ -61,6 +61,12 @@ pub type Cluster {
     if @sent.has(packet) { is_truthful(packet, @workers, @coordinator) }
   }
   claim reports_cover_all(@workers, @coordinator.round, @sent)
+  // Only running an event could take a worker past a limit on its states.
+  claim every method except [run_next] {
+    every limit: StateLimit {
+      if (old self).is_within(limit) { @is_within(limit) }
+    }
+  }
 
 // The settled time never passes an event or a cancellation that hasn't been delivered.
 pub proof fn undelivered_is_unsettled(cluster: Cluster, letter: Letter) {
@@ -114,9 +120,14 @@ pub spec fn Cluster.has_sent(self, packets: [Packet]) -> Bool {
   every packet in packets { @sent.has(packet) }
 }
 
+pub spec fn Cluster.is_within(self, max_states: StateLimit?) -> Bool {
+  every worker in @workers { worker.is_within(max_states) }
+}
+
 pub fn Cluster.new(model: Model, workers: Size) -> Cluster {
   require workers >= 1
   claim identical(result.model, model) and every visit: Visit { not result.has_released(visit) }
+  claim every worker in result.workers { worker.timeline.done.is_empty() }
 
   shares = share_out(model, workers)
   proof agree_at_first(shares)
@@ -133,6 +144,7 @@ pub fn Cluster.run_next(
 ) -> Bool {
   proved require identical(model, @model)
   claim identical(@sent, old @sent)
+  claim if (old self).is_within(max_states) { @is_within(max_states) }
 
   spec before = @workers
   has_run = @workers[worker].run_next(model, window, max_states)

@@ -56,6 +56,9 @@ pub type Simulation {
   // What it has given out is settled, and is the model's history so far.
   claim @merge.complete_before <= @cluster.coordinator.settled
   claim is_history(@cluster.model, @merge.taken, @merge.complete_before)
+  // Running ahead has taken no worker past the limit on its saved states.
+  claim @cluster.is_within(@setup.max_states)
+  claim every method { @setup == old @setup }
 
 pub spec fn Simulation.runs(self, model: Model) -> Bool { identical(@cluster.model, model) }
 
@@ -67,7 +70,7 @@ pub spec fn events_in(happenings: [Happening]) -> [Visit] {
 }
 
 pub fn Simulation.new(model: Model, setup: Setup) -> Simulation {
-  claim result.runs(model) and result.told().is_empty()
+  claim result.runs(model) and result.told().is_empty() and result.setup == setup
 
   Simulation {
     setup,

@@ -78,10 +78,17 @@ pub type Worker {
   claim every method { @settled >= old @settled }
   claim every method { @timeline.has_same_start(old @timeline) }
   claim every method except [receive_poll] { @timeline.has_same_releases(old @timeline) }
+  // Only running an event could take it past a limit on its states.
+  claim every method except [run_next] {
+    every limit: StateLimit {
+      if (old self).is_within(limit) { @is_within(limit) }
+    }
+  }
 
 // One worker for each share of the model's stations, with the jobs that start there.
 pub fn share_out(model: Model, count: Size) -> List<Worker> {
   claim result.size == count
+  claim every worker in result { worker.timeline.done.is_empty() }
   claim every worker in result {
     worker.is_new() and worker.layout == Layout { stations: model.stations.size, workers: count }
   }
@@ -140,7 +147,16 @@ pub fn Worker.run_next(
   // An event at the settled time is always run.
   claim if (old @timeline).next_time() <= @settled < end_of_time { result }
 
-  // Even a full worker runs such an event, since none of its states can be released until it has.
+  // Running ahead never takes it past its limit on states.
+  claim if (old self).is_within(max_states) { @is_within(max_states) }
+
+  // Nor does the limit hold it back while it has fewer.
+  spec next = (old @timeline).next_time()
+  spec has_room = if max_states is some(most) { old @timeline.done.size < most }
+  spec is_near = if window is some(limit) { next <= (old @settled) + limit }
+  claim if @settled < next < end_of_time { result == (has_room and is_near and not @is_wary) }
+
+  // A full worker still runs an event at the settled time, since nothing is released until it has.
   is_full = max_states is some(most) and @timeline.done.size >= most
   if (@is_wary or is_full) and @timeline.next_time() > @settled { return false }
   if window is some(limit) and @timeline.next_time() - @settled > limit { return false }

@@ -62,6 +62,13 @@ pub spec fn Worker.stays_clear(self, earlier: Worker, cause: Int) -> Bool {
   }
 }
 
+// It holds no more saved states than the limit, or else none of them came from running ahead.
+pub spec fn Worker.is_within(self, max_states: StateLimit?) -> Bool {
+  if max_states is some(most) and @timeline.done.size > most {
+    every step in @timeline.done.items() { step.event.time() == @settled }
+  }
+}
+
 // It has had no letter, and posted none.
 pub spec fn Worker.is_new(self) -> Bool {
   @outbox.posted.is_empty()
