@@ -31,6 +31,15 @@ run can take very long. `--window N` cuts that waste, by keeping them within N o
 Choose an N of about two service times. On two stations that take 1 each, `--speed 100` took a
 minute with no window, 25 s with `--window 20` and a quarter of a second with `--window 2`.
 
+`--max-states N` gives a limit in saved states instead, from 1 to 10^9. A worker that holds N stops
+running ahead, until a release or a rollback leaves it fewer. Either option can hold a worker back,
+and neither changes the history or the report. The limit is each worker's own, while `most held at
+once` counts them all. Two workers that held a million states in 167 MB took under 2 MB with
+`--max-states 1000`, and no longer. With `--max-states 1` they took seven times as long.
+
+An event at the settled time isn't ahead, and a full worker still runs it, or the run could never
+end. So a worker with more than N events at one time, such as its jobs at time 0, holds them all.
+
 ## The model
 
     {"until": 20, "seed": 1, "stations": [
@@ -116,7 +125,9 @@ For any number of workers, and any loss, repetition, delay or order of packets:
   each one whose cause it undoes, and no other message. No timeline gets a message twice.
 - A letter stays in line to be sent again until it's confirmed. That it's then sent is only tested.
 - A worker never holds back an event at the settled time that it has heard of.
-- A worker runs its events in order, its messages to itself cause no rollback, and a rollback leaves
+- Running ahead never takes a worker past its limit on saved states. If it holds more, all of them
+  are at the settled time that it has heard of. While it holds fewer, the limit doesn't stop it.
+ its messages to itself cause no rollback, and a rollback leaves
   each station just as the remaining events left it.
 
 **The report's figures are what the settled history gives,** in order or on any workers. That covers
@@ -144,7 +155,9 @@ bottleneck. Turning the totals into means and percentages is only tested.
 - Every run ends. That's tried on generated models and faults, and against a hostile network.
 - A stretch of time with no events is soon crossed, so `until` can be far past the last job.
 - A worker that's far ahead, and holds many saved states, doesn't slow the rounds.
-- A model is read as it's written, and a faulty one is refused.
+- The limit that the workers are given is the one in `--max-states`, and a run that never reaches it
+  prints the same as without it.
+, and a faulty one is refused.
 - The draws are fair, and differ with the model's seed and with the station.
 - Each fault comes as often as asked and touches every kind of packet, and an outage cuts off just
   one worker.
