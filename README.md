@@ -104,49 +104,54 @@ ahead until some is. That lets the cancellation catch up.
 
 ## What's proved
 
-**The settled history equals the run in order.** A model has only one history: its first jobs come,
-each station serves its jobs one at a time in the order that they came, each visit leads to the
-job's next arrival, and nothing else happens. With or without `--in-order`, a run that ends has
-printed one `event` line for each visit of that history, in order, and no other, or none with
-`--quiet`. After every tick, the events that a simulation has given out are that history up to a
-settled time.
+**The settled history equals the run in order,** whatever the workers, faults, `--window` and
+`--max-states`. A model has only one history: its first jobs come, each station serves its jobs one
+at a time in the order that they came, each visit leads to the job's next arrival, and nothing else
+happens. A run that ends has printed one `event` line for each visit of that history, in order, and
+no other. With `--quiet` it prints none. After every tick, the events given out so far are that
+history up to a settled time.
 
 For any number of workers, and any loss, repetition, delay or order of packets:
 
 - The settled time never moves backward, at the coordinator or at any worker.
-- It never passes an event that a worker has yet to run, or an event or a cancellation that hasn't
-  reached the timeline that it's for.
+- It never passes an event that has yet to be run, or an event or a cancellation that hasn't reached
+  its worker.
 - Nothing before it is ever undone, and only states from before it are released. A run that ends
   has released them all.
-- A cancellation removes exactly its own event, even if it comes first. An event whose cause stands
-  is at its station's owner, or on its way there. One whose cause was undone is nowhere, unless its
-  cancellation is still on its way.
-- No two events share an identity. A worker sends each event that it causes, and a cancellation for
-  each one whose cause it undoes, and no other message. No timeline gets a message twice.
-- A letter stays in line to be sent again until it's confirmed. That it's then sent is only tested.
-- A worker never holds back an event at the settled time that it has heard of.
-- Running ahead never takes a worker past its limit on saved states. If it holds more, all of them
-  are at the settled time that it has heard of. While it holds fewer, the limit doesn't stop it.
- its messages to itself cause no rollback, and a rollback leaves
+- A cancellation removes exactly its own event, even if it comes first. An event whose cause still
+  stands is at its station's worker, or on its way there. One whose cause was undone is gone, or its
+  cancellation is on its way.
+- A worker sends each event that it causes, a cancellation for each one whose cause it undoes, and no
+  other message. No two events share an identity, and no worker acts on a message twice.
+- A message stays in line to be sent again until it's confirmed. That it's then sent is only tested.
+- A worker runs its events in order, and its messages to itself cause no rollback. A rollback leaves
   each station just as the remaining events left it.
+- Running ahead never takes a worker past its limit on saved states. It can hold more, but only if
+  all of them are at the settled time that it has heard of. Nothing limits how many those are.
+- On its turn, a worker never holds back an event at that time, and the limit doesn't stop a worker
+  that holds fewer states. That it gets its turns is only tested.
 
 **The report's figures are what the settled history gives,** in order or on any workers. That covers
-came, done, holds, the time spent busy, the total and greatest wait and queue, left and the
-bottleneck. Turning the totals into means and percentages is only tested.
+came, done, holds, the time spent busy, the total and greatest wait and queue, and left. Turning the
+totals into means and percentages is only tested.
 
+- The bottleneck is the busiest of the stations in the report. That the report lists every station
+  is only tested.
 - A slice is only reported once the history before its end is settled, and the whole span once all
   of it is. No later visit would change a slice's figures.
-- A station's slices add up to its came and done. Each one's holds is what the station held before,
-  plus came, less done.
+- A station's slices add up to its came and done. In each slice, holds is what the station held
+  before, plus came, less done.
 
 ### Where the proofs stop
 
-- They say nothing of a step that panics, and don't show that a run ends. Indexes and arithmetic
-  that the compiler can't prove safe are checked at run time.
-- They begin with the model as it was read, and end with the calls that print. An `event` line is
-  whatever `lines.event` makes of its visit, and `main` is trusted to start just one run.
-- The report's begin with its warm-up and slice length, and end with the figures that are handed to
-  `lines`. They take the span to end at `until`, or at the last departure from a station if sooner.
+- They don't show that a run ends, or that it never panics. Indexes and arithmetic that the compiler
+  can't prove safe are checked at run time.
+- They don't cover reading the model or the options, or the wording of any line. So what's proved is
+  which visit or figures a line is made from, and not its text. `main` is trusted to start just one
+  run.
+- They assume that no packet is changed, and that no node crashes.
+- They take the report's span to end at `until`, or at the last departure from a station if that's
+  sooner.
 - They take the random draws as given. Of a draw, it's proved only that the service time is in its
   range, and that the route is one of the station's if it has any.
 
@@ -157,7 +162,7 @@ bottleneck. Turning the totals into means and percentages is only tested.
 - A worker that's far ahead, and holds many saved states, doesn't slow the rounds.
 - The limit that the workers are given is the one in `--max-states`, and a run that never reaches it
   prints the same as without it.
-, and a faulty one is refused.
+- A model is read as it's written, and a faulty one is refused.
 - The draws are fair, and differ with the model's seed and with the station.
 - Each fault comes as often as asked and touches every kind of packet, and an outage cuts off just
   one worker.
