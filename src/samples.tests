@@ -26,6 +26,14 @@ pub fn Sample.open_model(self) -> Model {
   parse(source_of(1_000_000_000_000_000_000, @seed, @entries(other_routes: [`"out"`]) + others))
 }
 
+// The same stations, each of which also sends jobs to one more, which passes them all on to the
+// first. No job leaves, so a mistake can go round and round.
+pub fn Sample.closed_model(self) -> Model {
+  if @stations.is_empty() { return @model() }
+  back = `{"name": "back", "jobs": 1, "service": {"min": 1, "max": 1}, "next": ["s0"]}`
+  parse(source_of(40 + @until, @seed, @entries(other_routes: [`"back"`]) + [back]))
+}
+
 fn Sample.entries(self, other_routes: List<Text>) -> List<Text> {
   var entries = List<Text>()
   for position, station in @stations {

@@ -170,3 +170,32 @@ test "a stretch of time with no events is soon crossed" (sample: Sample, small: 
     else => {}
   })
 }
+
+type Harshness = loss | delay | speed | outage
+
+// The setup with nothing to hold a worker back, and with workers that far outrun the network.
+fn SmallSetup.harsh(self, harshness: Harshness) -> Setup {
+  setup = Setup { ..@setup(), workers: @workers + 1, window: none, max_states: none }
+  match harshness {
+    :loss => Setup { ..setup, faults: Faults { ..setup.faults, loss: 90 } }
+    :delay => Setup { ..setup, faults: Faults { ..setup.faults, delay: 50 * @delay } }
+    :speed => Setup { ..setup, speed: 1000 * @speed }
+    :outage => Setup { ..setup, faults: Faults { ..setup.faults, outage: 1000 } }
+  }
+}
+
+// A run's time goes on its mistakes, so they have to stay in proportion to its history.
+test "however bad the network is, a run undoes only a few events for each that it settles" (
+  sample: Sample,
+  small: SmallSetup,
+  harshness: Harshness,
+) {
+  model = sample.closed_model()
+  setup = small.harsh(harshness)
+  most = 10 * plain_history(model).size + 300 * min(setup.workers, model.stations.size)
+  var undone = 0
+  _ = run(model, setup, happening => {
+    if happening is :rollback(_, _, events, _) { undone += events }
+    expect undone <= most
+  })
+}
