@@ -1,10 +1,7 @@
 # Notes
 
 ## Open questions about the spec
-- May a worker pass `--max-states N` when it has more than N events at one time? None of their states
-  can be released until all of them have run (rules 3 and 4), so if it waited, the run would never
-  end (rule 6). So an event at the settled time isn't taken as running ahead, and is always run. A
-  worker that starts with 1,000 jobs holds 1,000 states, whatever N is.
+None.
 
 ## Rules that must always hold
 1. The settled history is the one that I'd get by running the same model in order on one worker.
@@ -26,12 +23,14 @@
     if all of them are at the settled time that it has heard of.
 13. `--max-states` changes no line of the settled history or of the report. A run that never reaches
     the limit prints just what it would without it.
+14. However bad the network is, a run undoes only a few events for each that it settles. A worker that
+    undoes nothing is held back only by `--window` and `--max-states`.
 
 ## Other rules that a user would notice
 - The network never changes a packet, and no node crashes or loses its memory.
 - One coordinator gathers every worker's answer in each round. While it can't reach a worker, work
   goes on but nothing more is settled.
-- There's no window by default, so wasted work and memory grow with `--speed`.
+- There's no window by default, so memory grows with `--speed`.
 - The extremes of the network's options needn't be quick. Every tick is simulated for every worker,
   and retries never back off.
 - Jobs are numbered from 0 in the order of their stations. Of arrivals at the same time, the lower
@@ -47,9 +46,9 @@
   still answer every round.
 - A rollback rewinds the whole worker, and not just the one station. Its cancellations go out at once,
   even for an event that it will send again unchanged.
-- A worker turns wary if it has undone over 100 events since it last released a state, and the settled
-  time moves on without releasing another. It then runs nothing past the settled time until it does
-  release one.
+- A worker's waste is the events that it has undone, less 8 for each state that it has released since.
+  It's wary while that's more than 100 above the number of states that it holds. It then runs nothing
+  past the settled time, except that a release which leaves it wary lets it run 4 events for each state.
 - A rollback's line counts only the cancellations that go to other workers.
 - In `rollback` and `released` lines, a count of 1,000 or more has commas. No other number does.
 - "Settled up to time T" leaves T itself open. A worker hears of it in the next round's poll.

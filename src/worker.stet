@@ -34,10 +34,12 @@ pub type Effect =
   | rollback(undone: Size, cancellations_sent: Size)
 
 // An event that was sent by mistake can stay ahead of its cancellation, and cause more mistakes,
-// for as long as workers run it on trust. So a worker turns wary if the settled time moves on
-// without any of its steps, once it has undone more than this many. An ordinary run undoes far
-// fewer.
+// for as long as workers run it on trust. So a worker whose waste is more than `patience` above the
+// number of states that it holds turns wary, and then only a release lets it run ahead. It earns
+// less for a state than it's forgiven, so its waste falls even if all of that is undone.
 const patience = 100
+const forgiven_per_state = 8
+const earned_per_state = 4
 
 pub type StateLimit = Int where 1 <= it <= 1_000_000_000
 
@@ -50,8 +52,8 @@ pub type Worker {
   pub readonly round: Size = 0,     // The last round that it has reported in.
   pub readonly reported: Time = 0,  // What it reported then.
   pub readonly settled: Time = 0,   // The latest settled time that it has heard of.
-  undone_since_release: Size = 0,
-  is_wary: Bool = false,  // It doesn't run ahead, until one of its steps is settled.
+  waste: Size = 0,                  // The events that it has undone, less those forgiven.
+  allowance: Size = 0,              // How many more events it may run while it's wary.
 }
   claim @outbox.from == @id and @timeline.origin == @id and @id < @layout.workers
   claim @layout.is_share(@timeline.model, @id, @timeline.first_arrivals)
@@ -76,6 +78,8 @@ pub type Worker {
   }
   // The settled time that a worker knows never moves backward.
   claim every method { @settled >= old @settled }
+  // Only a letter adds to its waste, so a worker that undoes nothing is never wary.
+  claim every method except [receive_letter] { @waste <= old @waste }
   claim every method { @timeline.has_same_start(old @timeline) }
   claim every method except [receive_poll] { @timeline.has_same_releases(old @timeline) }
   // Only running an event could take it past a limit on its states.
@@ -130,10 +134,16 @@ pub fn share_out(model: Model, count: Size) -> List<Worker> {
   })
 }
 
+fn Worker.is_wary(self) -> Bool {
+  claim if @waste == 0 { not result }
+
+  @waste > patience + @timeline.done.size
+}
+
 // Runs the earliest event that this worker knows of. Returns false if there's none, or if it's more
-// than `window` past the settled time, or past it at all while the worker is wary or holds
-// `max_states` saved states. The earliest event of all is never held back for good, since the
-// rounds bring the settled time right up to it.
+// than `window` past the settled time, or past it at all while the worker holds `max_states` saved
+// states, or is wary and has used up its allowance. The earliest event of all is never held back
+// for good, since the rounds bring the settled time right up to it.
 pub fn Worker.run_next(
   edit self,
   model: Model,
@@ -141,7 +151,8 @@ pub fn Worker.run_next(
   max_states: StateLimit? = none,
 ) -> Bool {
   proved require identical(model, @timeline.model), @owes_nothing()
-  claim @has_only_worked(old self) and @stays_clear(old self, end_of_time)
+  claim @has_only_worked(Worker { ..old self, allowance: @allowance })
+  claim @stays_clear(old self, end_of_time)
   claim @has_heard_nothing(old self)
 
   // An event at the settled time is always run.
@@ -154,13 +165,16 @@ pub fn Worker.run_next(
   spec next = (old @timeline).next_time()
   spec has_room = if max_states is some(most) { old @timeline.done.size < most }
   spec is_near = if window is some(limit) { next <= (old @settled) + limit }
-  claim if @settled < next < end_of_time { result == (has_room and is_near and not @is_wary) }
+  spec is_trusted = not (old self).is_wary() or old @allowance > 0
+  claim if @settled < next < end_of_time { result == (has_room and is_near and is_trusted) }
 
   // A full worker still runs an event at the settled time, since nothing is released until it has.
   is_full = max_states is some(most) and @timeline.done.size >= most
-  if (@is_wary or is_full) and @timeline.next_time() > @settled { return false }
+  is_spent = @allowance == 0 and @is_wary()
+  if (is_full or is_spent) and @timeline.next_time() > @settled { return false }
   if window is some(limit) and @timeline.next_time() - @settled > limit { return false }
   step = @timeline.run_next(model) else return false
+  if @allowance > 0 { @allowance -= 1 }
   if step.caused is some(event) { _ = @send(Message { kind: :event, event }) }
   true
 }
@@ -211,6 +225,7 @@ pub fn Worker.receive_letter(edit self, letter: Letter) -> (Receipt, Effect) {
     or (@can_obey(letter.message) and letter.message.event.time() >= @settled)
   claim @stays_clear(old self, letter.message.event.time())
   claim @outbox.has_only_posted(old @outbox)
+  claim @waste == (old @waste) + (old @timeline.done.size) - @timeline.done.size
 
   // A repeat changes no event, and a new letter's message reaches the timeline.
   claim if (old @inbox).has(letter.id.from, letter.id.number) {
@@ -223,7 +238,7 @@ pub fn Worker.receive_letter(edit self, letter: Letter) -> (Receipt, Effect) {
 
   is_new = @inbox.accept(letter.id.from, letter.id.number)
   effect: Effect = if is_new { @obey(letter.message) } else { :repeat }
-  if effect is :rollback(undone, _) { @undone_since_release += undone }
+  if effect is :rollback(undone, _) { @waste += undone }
   (Receipt { letter: letter.id, round: @round }, effect)
 }
 
@@ -308,11 +323,13 @@ pub fn Worker.receive_poll(edit self, poll: Poll) -> (Report, List<Step>) {
   claim @timeline.has_just_released(old @timeline, result.1) and @has_heard_nothing(old self)
 
   @report_in(poll.round)
-  has_moved = poll.settled > @settled  // An old poll may come after a newer one.
-  @settled = max(@settled, poll.settled)
+  @settled = max(@settled, poll.settled)  // An old poll may come after a newer one.
   released = @timeline.release_before(@settled)
-  if not released.is_empty() { @undone_since_release = 0 }
-  if has_moved { @is_wary = @undone_since_release > patience }
+  if not released.is_empty() {
+    @waste = max(0, @waste - forgiven_per_state * released.size)
+    @allowance = if @is_wary() { earned_per_state * released.size } else { 0 }
+  }
+
   (Report { from: @id, round: @round, earliest: @reported }, released)
 }
 

@@ -142,13 +142,14 @@ test "a full worker runs the events at the settled time, and no later one" {
 // The worker at `merge`, once it has run and undone this many events that were sent by mistake.
 fn misled(mistakes: Size) -> Worker {
   var worker = share_out(junction(), 4)[2]
-  for serial in 0..mistakes {
-    event = Event { arrival: Arrival { time: 98, job: 0, station: 2 }, origin: 3, serial }
-    for kind in Kind.all {
+  for kind in Kind.all {
+    for serial in 0..mistakes {
+      event = Event { arrival: Arrival { time: 98, job: 0, station: 2 }, origin: 3, serial }
       id = LetterId { from: 3, to: 2, number: 2 * serial + Int(kind) }
       _ = worker.receive_letter(Letter { id, message: Message { kind, event } })
-      _ = worker.run_all()
     }
+
+    _ = worker.run_all()
   }
 
   worker
@@ -161,7 +162,7 @@ fn Worker.get_jobs(edit self) {
 }
 
 test "a worker that only makes mistakes stops running ahead, until one of its steps is settled" {
-  var worker = misled(101)
+  var worker = misled(102)  // The one state that it will hold makes up for one of these.
   worker.get_jobs()
   _ = worker.receive_poll(Poll { to: 2, round: 2, settled: 1 })
   expect contents(worker.run_all()) == [(:event, 1, 7)]
@@ -169,10 +170,32 @@ test "a worker that only makes mistakes stops running ahead, until one of its st
   expect contents(worker.run_all()) == [(:event, 0, 13)]
 }
 
-test "a worker keeps running ahead after fewer mistakes, or while the settled time stands still" {
-  (mistakes, settled) = each((100, 1), (101, 0))
-  var worker = misled(mistakes)
+test "a worker keeps running ahead after fewer mistakes" {
+  var worker = misled(100)
   worker.get_jobs()
-  _ = worker.receive_poll(Poll { to: 2, round: 2, settled })
+  _ = worker.receive_poll(Poll { to: 2, round: 2, settled: each(0, 1) })
   expect contents(worker.run_all()) == [(:event, 1, 7), (:event, 0, 13)]
+}
+
+test "a worker turns wary even while the settled time stands still" {
+  var worker = misled(101)
+  worker.get_jobs()
+  expect worker.run_all().is_empty()
+}
+
+test "a wary worker earns more with each release, until its waste is forgiven" {
+  model = samples.parse(`
+    {"until": 999, "stations": [
+      {"name": "mill", "jobs": 1, "service": {"min": 1, "max": 1}, "next": ["mill"]}]}
+    `)
+  var workers = share_out(model, 1), held = List<Size>()
+  edit worker = workers[0]
+  worker.waste = 700
+  for round in 1..=5 {
+    while worker.run_next(model) {}
+    held.push(worker.timeline.done.size)
+    _ = worker.receive_poll(Poll { to: 0, round, settled: worker.timeline.next_time() })
+  }
+
+  expect held == [1, 4, 16, 64, 999 - 85]
 }
