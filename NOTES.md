@@ -31,8 +31,8 @@ None.
 - One coordinator gathers every worker's answer in each round. While it can't reach a worker, work
   goes on but nothing more is settled.
 - There's no window by default, so memory grows with `--speed`.
-- The extremes of the network's options needn't be quick. Every tick is simulated for every worker,
-  and retries never back off.
+- Every tick costs time for every worker, even an idle one. Ticks are only skipped while a worker is
+  wary and nothing can happen until the next poll. They still count in the lines.
 - Jobs are numbered from 0 in the order of their stations. Of arrivals at the same time, the lower
   job goes first.
 - Besides its own settings, a station's draws depend only on the model's seed, its place in the file

@@ -44,12 +44,14 @@ pub fn Network.round_trip(self) -> Tick { 2 * @faults.delay }
 
 // Each stretch of time has an outage by the toss of a coin. Outages that came regularly could fall
 // in step with a node's retries, and swallow them all.
-pub fn Network.tick(edit self) {
-  @now += 1
-  if @faults.outage is some(length) and @now % length == 0 {
+pub fn Network.tick(edit self, count: Ticks = 1) {
+  @now += count
+  if @faults.outage is some(length) and @now % length < count {
     @cut_off = if @happens(50) { @dice.below(@workers) } else { none }
   }
 }
+
+pub fn Network.is_empty(self) -> Bool { @flights.is_empty() }
 
 fn Network.happens(edit self, chance: Percent) -> Bool { @dice.below(100) < chance }
 

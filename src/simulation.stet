@@ -102,7 +102,7 @@ pub fn Simulation.tick(edit self, model: Model) -> List<Happening> {
   claim @told() == (old self).told() + events_in(result)
 
   var happenings = List<Happening>()
-  @network.tick()
+  @network.tick(if @is_stalled() { @setup.period - @network.now % @setup.period } else { 1 })
   while @network.next_landed() is some(packet) {
     news = @deliver(packet)
     if @record(news) is some(happening) { happenings.push(happening) }
@@ -123,6 +123,15 @@ pub fn Simulation.tick(edit self, model: Model) -> List<Happening> {
   held = @cluster.workers.sum(worker => worker.timeline.done.size)
   @counts.most_states_held = max(@counts.most_states_held, held)
   happenings
+}
+
+// Whether a worker is wary, and nothing can happen until the next poll. Wary workers need many more
+// rounds, so the ticks between those mustn't cost time. Other runs don't skip any, since each
+// tick's draws are part of what a seed gives.
+fn Simulation.is_stalled(self) -> Bool {
+  @network.is_empty()
+    and @cluster.workers.all(worker => worker.is_waiting(@setup.window, @setup.max_states))
+    and @cluster.workers.any(worker => worker.is_wary())
 }
 
 fn Simulation.deliver(edit self, packet: Packet) -> News {

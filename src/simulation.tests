@@ -199,3 +199,23 @@ test "however bad the network is, a run undoes only a few events for each that i
     expect undone <= most
   })
 }
+
+test "a run skips only ticks in which nothing could happen, and no poll" (small: SmallSetup) {
+  model = parse(`
+    {"until": 200, "stations": [
+      {"name": "a", "jobs": 1, "service": {"min": 1, "max": 1}, "next": ["b"]},
+      {"name": "b", "jobs": 1, "service": {"min": 1, "max": 1}, "next": ["a"]}]}
+    `)
+  setup = Setup { ..small.harsh(:speed), period: 100 * small.period }
+  var simulation = Simulation.new(model, setup)
+  while not simulation.is_over() {
+    before = simulation.totals()
+    happenings = simulation.tick(model)
+    expect simulation.now() <= (before.ticks + 1).round_up(setup.period)
+    if simulation.now() > before.ticks + 1 {
+      after = simulation.totals()
+      expect happenings.is_empty() and after.events_run == before.events_run
+      expect after.traffic.sent - before.traffic.sent <= setup.workers  // Just the polls.
+    }
+  }
+}

@@ -134,16 +134,31 @@ pub fn share_out(model: Model, count: Size) -> List<Worker> {
   })
 }
 
-fn Worker.is_wary(self) -> Bool {
+pub fn Worker.is_wary(self) -> Bool {
   claim if @waste == 0 { not result }
 
   @waste > patience + @timeline.done.size
 }
 
-// Runs the earliest event that this worker knows of. Returns false if there's none, or if it's more
-// than `window` past the settled time, or past it at all while the worker holds `max_states` saved
-// states, or is wary and has used up its allowance. The earliest event of all is never held back
-// for good, since the rounds bring the settled time right up to it.
+// Whether its next event is more than `window` past the settled time, or past it at all while the
+// worker holds `max_states` saved states, or is wary and has used up its allowance. The earliest
+// event of all is never held back for good, since the rounds bring the settled time right up to it.
+fn Worker.is_held_back(self, window: Time?, max_states: StateLimit?) -> Bool {
+  // A full worker still runs an event at the settled time, since nothing is released until it has.
+  is_full = max_states is some(most) and @timeline.done.size >= most
+  is_spent = @allowance == 0 and @is_wary()
+  ((is_full or is_spent) and @timeline.next_time() > @settled)
+    or (window is some(limit) and @timeline.next_time() - @settled > limit)
+}
+
+// Whether it has nothing to run or to send until a packet comes.
+pub fn Worker.is_waiting(self, window: Time?, max_states: StateLimit?) -> Bool {
+  @outbox.unconfirmed.is_empty()
+    and (@is_held_back(window, max_states) or @timeline.next_time() == end_of_time)
+}
+
+// Runs the earliest event that this worker knows of. Returns false if there's none, or if it's held
+// back.
 pub fn Worker.run_next(
   edit self,
   model: Model,
@@ -168,11 +183,7 @@ pub fn Worker.run_next(
   spec is_trusted = not (old self).is_wary() or old @allowance > 0
   claim if @settled < next < end_of_time { result == (has_room and is_near and is_trusted) }
 
-  // A full worker still runs an event at the settled time, since nothing is released until it has.
-  is_full = max_states is some(most) and @timeline.done.size >= most
-  is_spent = @allowance == 0 and @is_wary()
-  if (is_full or is_spent) and @timeline.next_time() > @settled { return false }
-  if window is some(limit) and @timeline.next_time() - @settled > limit { return false }
+  if @is_held_back(window, max_states) { return false }
   step = @timeline.run_next(model) else return false
   if @allowance > 0 { @allowance -= 1 }
   if step.caused is some(event) { _ = @send(Message { kind: :event, event }) }

@@ -37,6 +37,10 @@ pair_report 1000 | cmp - out
 run_pair 4000 --speed 1000
 pair_report 4000 | cmp - out
 
+# The waits for so many polls would take minutes if each of their ticks were simulated.
+run_pair 100000 --period 1000000
+pair_report 100000 | cmp - out
+
 run_pair 450 --delay 5000 --every 200
 {
   pair_lines slice 0 200
