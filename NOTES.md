@@ -25,6 +25,8 @@ None.
     the limit prints just what it would without it.
 14. However bad the network is, a run undoes only a few events for each that it settles. A worker that
     undoes nothing is held back only by `--window` and `--max-states`.
+15. Every line reaches a pipe or a file within about a second of being printed. For that, any loop that
+    can run long without printing has to call `Progress.step`.
 
 ## Other rules that a user would notice
 - The network never changes a packet, and no node crashes or loses its memory.

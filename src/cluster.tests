@@ -1,9 +1,12 @@
 // Here the test is the network, and a hostile one: it chooses every step that every node takes.
 import random
+import system { FakeStdout, Stdout }
 import ./mail { LetterId }
 import ./model { Visit }
 import ./samples { Sample, plain_history, workshop }
 import ./timeline { end_of_time }
+
+with Stdout = FakeStdout.new()
 
 // A cluster, and what the test has seen of it from outside.
 type Trial {

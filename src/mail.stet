@@ -1,6 +1,7 @@
 // Gets each message across a faulty network exactly once, by sending it until it's confirmed and
 // ignoring the repeats. A message isn't held back for an earlier one, so they come in any order.
 import ./model { Time }
+import ./progress { Progress }
 import ./timeline { Message, end_of_time }
 
 // The network's time, which has nothing to do with the model's.
@@ -116,6 +117,7 @@ pub fn Outbox.due_letters(edit self, now: Tick, timeout: Tick) -> List<Letter> {
       due[at..].has(each) or is_to_be_retried(each, @retries.items())
     }
 
+    Progress.step()
     message = @unconfirmed.get(id) else continue
     letters.push(Letter { id, message })
     @retries.push_back(Retry { due: now + timeout, id })

@@ -7,6 +7,7 @@ import ./lines
 import ./model { Model, Time, Visit }
 import ./timeline { end_of_time }
 import ./network { Faults, Loss, Percent, Ticks }
+import ./progress
 import ./report { Report, SliceLength, Warmup }
 import ./simulation { Setup, Simulation, Speed, WorkerCount, event_comes_next, events_in }
 import ./worker { StateLimit }
@@ -113,6 +114,7 @@ fn print_in_order(model: Model, detail: Detail, edit report: Report?) -> ProofOn
   }
 
   finish_report(model, edit report)
+  progress.flush()  // Freeing a large run's memory takes a while.
   run.visits
 }
 
@@ -152,6 +154,7 @@ fn simulate_and_print(
     for line in lines.summary(run.totals()) { Console.print(line) }
   }
 
+  progress.flush()  // Freeing a large run's memory takes a while.
   proof_only(run.told())
 }
 
@@ -167,10 +170,6 @@ fn report_visit(model: Model, edit wanted: Report?, visit: Visit) {
   edit report = wanted else return
   print_slices(model, edit report, visit.arrival.time)
   report.add(visit)
-
-  // A quiet run prints so little that its slices could sit in a pipe's buffer until it ends. If any
-  // output is lost, that's still reported at exit.
-  if report.visit_count % 1000 == 0 { _ = Stdout.flush() }
 }
 
 fn finish_report(model: Model, edit wanted: Report?) {

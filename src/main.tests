@@ -651,7 +651,7 @@ test "no line is kept in the buffer through long work of any kind" with Stdout, 
     // Running, undoing, releasing and merging.
     (busy_press, steady, :everything, none, "round 2,"),
     (straggler, slow, :everything, none, "rollback "),
-    (crowd, brisk, :everything, none, "frees"),
+    (crowd, Setup { ..slow, workers: 9 }, :everything, none, "frees"),
     (crowd, Setup { ..slow, workers: 9 }, :everything, none, "job 0 reaches"),
     // Running in order, and measuring visits and departures.
     (busy_press, none, :nothing, 30_000, "slice"),

@@ -2,6 +2,7 @@
 // who reads each worker's log, and no node hears from it.
 import ./history { is_in_order }
 import ./model { Arrival, Time, Visit }
+import ./progress { Progress }
 
 pub type Merge {
   waiting: Heap<Visit> = Heap(),
@@ -53,7 +54,10 @@ pub fn Merge.take_before(edit self, time: Time) -> List<Visit> {
 
   @complete_before = time
   var visits = List<Visit>()
-  while @next() is some(visit) { visits.push(visit) }
+  while @next() is some(visit) {
+    Progress.step()
+    visits.push(visit)
+  }
 
   visits
 }

@@ -6,6 +6,7 @@ import ./figures { Figures }
 import ./history { covers_history, free_after }
 import ./meter { Meter, last_leaving }
 import ./model { Model, Time, Visit }
+import ./progress { Progress }
 import ./timeline { end_of_time }
 
 const max_time = 1_000_000_000_000_000_000
@@ -30,7 +31,6 @@ pub type Report {
   pub readonly slice_length: SliceLength?,
   end: Time = 0,  // Where the span ends if there are no more visits.
   left: Size = 0,
-  pub readonly visit_count: Size = 0,
   meters: List<Meter>,
   // A job has at most one. With a queue for each station, each would keep the room for its longest.
   departures: Heap<Departure> = Heap(),
@@ -107,6 +107,7 @@ pub fn Report.add(edit self, visit: Visit) {
   proved require @can_take(visit) and @has_reached(visit.arrival.time)
   claim @visits == old @visits + [visit] and @target == old @target and @rows == old @rows
 
+  Progress.step()
   proof meters_are_told(self, visit.arrival.time)
   station = visit.arrival.station
   if @slice_around(visit.arrival.time) is some(from) {
@@ -117,7 +118,6 @@ pub fn Report.add(edit self, visit: Visit) {
   @meters[station].arrive(visit)
   @departures.push(Departure { time: visit.leaves, station }, comes_first)
   @visits = proof_only(@visits + [visit])
-  @visit_count += 1
   @end = max(@end, min(visit.leaves, @until))
   if visit.next is none and @start < visit.leaves <= @until { @left += 1 }
 }
@@ -137,6 +137,7 @@ pub fn Report.next_slice(edit self, time: Time) -> Slice? {
   while @has_departure_by(time) {
     invariant @visits == old @visits and @target == time and @rows == old @rows
 
+    Progress.step()
     @depart()
   }
 

@@ -6,6 +6,7 @@ import ./mail { Tick }
 import ./merge { Merge }
 import ./model { Model, Time, Visit }
 import ./network { Faults, Network, Ticks, Traffic }
+import ./progress { Progress }
 import ./timeline { Message, end_of_time }
 import ./worker { StateLimit }
 
@@ -104,6 +105,7 @@ pub fn Simulation.tick(edit self, model: Model) -> List<Happening> {
   var happenings = List<Happening>()
   @network.tick(if @is_stalled() { @setup.period - @network.now % @setup.period } else { 1 })
   while @network.next_landed() is some(packet) {
+    Progress.step()
     news = @deliver(packet)
     if @record(news) is some(happening) { happenings.push(happening) }
   }
@@ -115,7 +117,11 @@ pub fn Simulation.tick(edit self, model: Model) -> List<Happening> {
     happenings.push(:event(visit))
   }
 
-  for worker in 0..@setup.workers { @work(worker, model) }
+  for worker in 0..@setup.workers {
+    Progress.step()
+    @work(worker, model)
+  }
+
   if @network.now % @setup.period == 0 {
     for packet in @cluster.poll() { @network.send(packet) }
   }
@@ -168,6 +174,7 @@ fn Simulation.work(edit self, worker: Size, model: Model) {
 
   for _ in 0..@dice.between(0, @setup.speed) {
     if not @cluster.run_next(worker, model, @setup.window, @setup.max_states) { break }
+    Progress.step()
     @counts.events_run += 1
   }
 

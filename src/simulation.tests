@@ -1,5 +1,8 @@
+import system { FakeStdout, Stdout }
 import ./network { Percent }
 import ./samples { Sample, parse, plain_history, workshop, workshop_source }
+
+with Stdout = FakeStdout.new()
 
 fn run(model: Model, setup: Setup, tell: fn(Happening)) -> Totals {
   var simulation = Simulation.new(model, setup)

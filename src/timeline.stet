@@ -5,6 +5,7 @@ part timeline_terms
 import sorted { SortedMap }
 import ./history
 import ./model { Arrival, Model, StationState, Time, Visit }
+import ./progress { Progress }
 
 // Later than any event, since those all come before their model's `until`.
 pub const end_of_time: Time = Int.max_value()
@@ -300,6 +301,8 @@ fn Timeline.rewind_to(edit self, event: Event) -> List<Step> {
 
   var undone = List<Step>()
   while @done.last() is some(step) and step.event >= event {
+    Progress.step()
+
     // The step is the history's last, so nothing else caused what it did.
     prove @history == @history[..@history.size - 1] + [step]
     prove if step.caused is some(effect) { not is_caused_by(effect, @history[..@history.size - 1]) }
@@ -332,6 +335,7 @@ pub fn Timeline.release_before(edit self, time: Time) -> List<Step> {
   while @done.first() is some(step) and step.event.time() < time {
     invariant (old @done).items() == released + @done.items()
 
+    Progress.step()
     released.push(step)
     @done.pop_front()
   }

@@ -25,7 +25,6 @@ test "$(grep -c '^slice ' out)" -eq 300001
 test "$(tail -n 1 out)" = 'model     from 0 to 200000000000000: left 300000, bottleneck kiln'
 
 # A slice reaches a pipe during the run, though it would take minutes for slices to fill a buffer.
-# A gentler signal than KILL would write the buffer out.
 echo '{"until": 1000000000000000000, "stations": [
   {"name": "mill", "jobs": 1, "service": {"min": 1, "max": 1}, "next": ["mill"]}]}' > endless.json
 timeout -s KILL 30 "$PROGRAM" endless.json --in-order --report --every 20000000 --quiet |
