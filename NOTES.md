@@ -49,7 +49,7 @@ None.
 - A rollback rewinds the whole worker, and not just the one station. Its cancellations go out at once,
   even for an event that it will send again unchanged.
 - A worker's waste is the events that it has undone, less 8 for each state that it has released since.
-  It's wary while that's more than 100 above the number of states that it holds. It then runs nothing
+  It's wary while that's more than 200 above the number of states that it holds. It then runs nothing
   past the settled time, except that a release which leaves it wary lets it run 4 events for each state.
 - A rollback's line counts only the cancellations that go to other workers.
 - In `rollback` and `released` lines, a count of 1,000 or more has commas. No other number does.

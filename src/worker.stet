@@ -37,7 +37,7 @@ pub type Effect =
 // for as long as workers run it on trust. So a worker whose waste is more than `patience` above the
 // number of states that it holds turns wary, and then only a release lets it run ahead. It earns
 // less for a state than it's forgiven, so its waste falls even if all of that is undone.
-const patience = 100
+const patience = 200
 const forgiven_per_state = 8
 const earned_per_state = 4
 

@@ -162,7 +162,7 @@ fn Worker.get_jobs(edit self) {
 }
 
 test "a worker that only makes mistakes stops running ahead, until one of its steps is settled" {
-  var worker = misled(102)  // The one state that it will hold makes up for one of these.
+  var worker = misled(202)  // The one state that it will hold makes up for one of these.
   worker.get_jobs()
   _ = worker.receive_poll(Poll { to: 2, round: 2, settled: 1 })
   expect contents(worker.run_all()) == [(:event, 1, 7)]
@@ -171,14 +171,14 @@ test "a worker that only makes mistakes stops running ahead, until one of its st
 }
 
 test "a worker keeps running ahead after fewer mistakes" {
-  var worker = misled(100)
+  var worker = misled(200)
   worker.get_jobs()
   _ = worker.receive_poll(Poll { to: 2, round: 2, settled: each(0, 1) })
   expect contents(worker.run_all()) == [(:event, 1, 7), (:event, 0, 13)]
 }
 
 test "a worker turns wary even while the settled time stands still" {
-  var worker = misled(101)
+  var worker = misled(201)
   worker.get_jobs()
   expect worker.run_all().is_empty()
 }
@@ -190,7 +190,7 @@ test "a wary worker earns more with each release, until its waste is forgiven" {
     `)
   var workers = share_out(model, 1), held = List<Size>()
   edit worker = workers[0]
-  worker.waste = 700
+  worker.waste = 800
   for round in 1..=5 {
     while worker.run_next(model) {}
     held.push(worker.timeline.done.size)
