@@ -139,6 +139,45 @@ test "a model that can't be used is refused" with scenarios {
   })
 }
 
+// A model with a station for each of these numbers of jobs.
+fn starting_with(jobs: [Int], until: Int) -> Text {
+  var entries = List<Text>()
+  for at, count in jobs {
+    entries.push(
+      "\{\"name\": \"s{at}\", \"jobs\": {count}, \"service\": \{\"min\": 1, \"max\": 1}}"
+    )
+  }
+
+  "\{\"until\": {until}, \"stations\": [{entries.join(",")}]}"
+}
+
+fn too_many(limit: Int) -> CommandResult {
+  refused("the stations start with more than the limit of {limit} jobs in all")
+}
+
+test "a model with too many jobs is refused, whatever its end" with scenarios {
+  with_tool(() => {
+    for until in [0, 5] {
+      expect run_command("- --report --quiet", input: starting_with([5_000_000, 5_000_001], until))
+        == too_many(10_000_000)
+      expect run_command("- --in-order", input: starting_with([60_000_000, 40_000_001], until))
+        == too_many(100_000_000)
+
+      most = Int.max_value()
+      for jobs in [[1_000_000_000, 0], [1_000_000_001, 0], [most, most]] {
+        expect run_command("-", input: starting_with(jobs, until)) == too_many(10_000_000)
+        expect run_command("- --in-order", input: starting_with(jobs, until))
+          == too_many(100_000_000)
+      }
+    }
+  })
+}
+
+test "a model just at the limit on jobs is run" with scenarios {
+  (jobs, mode) = each(([6_000_000, 4_000_000], ""), ([60_000_000, 40_000_000], " --in-order"))
+  expect_output(starting_with(jobs, 0), "--report --quiet{mode}", "model     nothing to measure")
+}
+
 // Worked out by hand, from `pair_history`.
 const pair_report = """
   station   saw from 1 to 6: came 0, done 3, holds 0, busy 100.00%, wait mean - max -, queue mean 0.80 max 2
