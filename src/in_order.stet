@@ -6,6 +6,9 @@ import ./history {
 import ./model { Arrival, Model, StationState, Visit }
 import ./timeline { end_of_time }
 
+// Every job is in memory from the start.
+pub const max_jobs = 100_000_000
+
 pub type Run {
   pub readonly model: read Model,
   states: List<StationState>,
@@ -32,6 +35,7 @@ pub type Run {
 fn comes_first(a: Arrival, b: Arrival) -> Bool { a < b }
 
 pub fn Run.new(model: Model) -> Run {
+  proved require model.job_count() <= max_jobs
   claim identical(result.model, model) and result.visits.is_empty()
 
   Run {

@@ -68,6 +68,9 @@ pub fn Model.parse(source: [u8]) -> Model {
   Model { until: file.until, seed: file.seed, stations }
 }
 
+// How many jobs the stations start with in all.
+pub fn Model.job_count(self) -> i128 { @stations.sum(station => i128(station.jobs)) }
+
 // A job reaches a station. Arrivals happen in the order of these fields, so the lower job wins a
 // tie.
 pub data Arrival is Ordered { time: Time, job: Size, station: Size }

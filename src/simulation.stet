@@ -10,6 +10,9 @@ import ./progress { Progress }
 import ./timeline { Message, end_of_time }
 import ./worker { StateLimit }
 
+// Every job is in memory from the start, with a saved state.
+pub const max_jobs = 10_000_000
+
 pub type WorkerCount = Int where 1 <= it <= 10_000
 pub type Speed = Int where 1 <= it <= 1_000_000
 
@@ -71,6 +74,7 @@ pub spec fn events_in(happenings: [Happening]) -> [Visit] {
 }
 
 pub fn Simulation.new(model: Model, setup: Setup) -> Simulation {
+  proved require model.job_count() <= max_jobs
   claim result.runs(model) and result.told().is_empty() and result.setup == setup
 
   Simulation {
