@@ -40,10 +40,8 @@ None.
 - Besides its own settings, a station's draws depend only on the model's seed, its place in the file
   and how many jobs it has served.
 - A job that arrives before `until` is in the history even if it leaves later.
-- A service time is 1 to 10^9, a station starts with at most 10^9 jobs, and `until` is at most 10^18,
-  so that times can't overflow. A station's name is one ASCII word, and an unknown field is refused.
-- Every job is in memory from the start, at about 430 bytes each, or 25 with `--in-order`. So memory
-  runs out long before the limit on jobs.
+- A service time is 1 to 10^9, and `until` is at most 10^18, so that times can't overflow. A station's
+  name is one ASCII word, and an unknown field is refused.
 - Each worker owns a run of neighboring stations, in the file's order. Spare workers stay idle, but
   still answer every round.
 - A rollback rewinds the whole worker, and not just the one station. Its cancellations go out at once,

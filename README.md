@@ -51,6 +51,11 @@ A station serves one job at a time, in the order that they came, for a random ti
 it likelier. `jobs` are waiting at time 0, and nothing arrives at `until` or later. `seed`, which
 is 1 if it's left out, decides the random choices, so the history depends on this file alone.
 
+Every job is in memory from the start, so the stations may start with 10000000 jobs in all, or
+100000000 with `--in-order`. A model with more is refused, whatever its `until` is. At the first limit,
+a run takes about 5 GB, or 9 GB if every job goes on to a second station. At the second, it takes
+about 2.5 GB, or 4 GB with `--report`.
+
 ## The report
 
 `--report` shows where jobs wait. It adds lines like these to any run, and changes no other line.

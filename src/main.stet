@@ -52,6 +52,10 @@ fn Options.setup(self) -> Setup {
   }
 }
 
+fn Options.max_jobs(self) -> Int {
+  if @in_order { in_order.max_jobs } else { simulation.max_jobs }
+}
+
 // What's printed besides the report.
 type Detail = nothing | history | everything
 
@@ -93,6 +97,7 @@ spec fn has_been_given(wanted: Report?, model: Model, visits: [Visit]) -> Bool {
 
 // Returns the history that it printed, for the proof.
 fn print_run(model: Model, options: Options) -> ProofOnly<List<Visit>> {
+  proved require model.job_count() <= options.max_jobs()
   claim is_history(model, result, end_of_time) and has_printed(model, result, options.quiet)
 
   var report = options.new_report(model)
@@ -101,7 +106,7 @@ fn print_run(model: Model, options: Options) -> ProofOnly<List<Visit>> {
 }
 
 fn print_in_order(model: Model, detail: Detail, edit report: Report?) -> ProofOnly<List<Visit>> {
-  proved require has_been_given(report, model, [])
+  proved require has_been_given(report, model, []), model.job_count() <= in_order.max_jobs
   claim is_history(model, result, end_of_time) and has_printed(model, result, detail == :nothing)
 
   var run = in_order.Run.new(model)
@@ -124,7 +129,7 @@ fn simulate_and_print(
   detail: Detail,
   edit report: Report?,
 ) -> ProofOnly<List<Visit>> {
-  proved require has_been_given(report, model, [])
+  proved require has_been_given(report, model, []), model.job_count() <= simulation.max_jobs
   claim is_history(model, result, end_of_time) and has_printed(model, result, detail == :nothing)
 
   var run = Simulation.new(model, setup)
@@ -214,6 +219,14 @@ fn main() -> u8 {
   options = cli.read<Options>("settle") catch e { return cli.report(e) }
   model = read_model(options.model) catch e {
     return io.report(2, "settle: {system.unquoted_line("{e}")}")
+  }
+
+  limit = options.max_jobs()
+  if model.job_count() > limit {
+    return io.report(
+      2,
+      "settle: the stations start with more than the limit of {limit} jobs in all",
+    )
   }
 
   _ = print_run(model, options)

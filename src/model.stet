@@ -6,13 +6,13 @@ import random
 // The model's own time. The network has another clock, which counts ticks.
 pub type Time = Int where it >= 0
 
-// With numbers this small, memory runs out before a queue is long enough to overflow a Time.
-const max_number = 1_000_000_000
+// With numbers this small, no run has enough jobs for a queue to overflow a Time.
+const max_service = 1_000_000_000
 const max_until = 1_000_000_000_000_000_000
 
 type Until = Int where 0 <= it <= max_until
-type JobCount = Int where 0 <= it <= max_number
-type ServiceTime = Int where 1 <= it <= max_number
+type JobCount = Int where it >= 0  // Each kind of run has its own limit, on all stations together.
+type ServiceTime = Int where 1 <= it <= max_service
 
 pub data Service { min: ServiceTime, max: ServiceTime } where min <= max, "has a min above its max"
 

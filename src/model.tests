@@ -118,7 +118,7 @@ test "a faulty model is refused, with the reason" {
 test "names and numbers are accepted up to their limits, and no further" {
   expect refusal(`"saw"`, `"Band-saw_2"`) == "accepted"
   expect refusal(`"saw"`, each(`""`, `"säge"`, `"a,b"`, `"a\nb"`)).contains("must be one word")
-  expect refusal(`"jobs": 2`, `"jobs": 1000000000`) == "accepted"
-  expect refusal(`"jobs": 2`, `"jobs": 1000000001`).contains("must be 0 to 1000000000")
+  expect refusal(`"jobs": 2`, `"jobs": 0`) == "accepted"
+  expect refusal(`"jobs": 2`, `"jobs": -1`).contains("must be at least 0")
   expect refusal(`"max": 4`, `"max": 1000000001`).contains("must be 1 to 1000000000")
 }
