@@ -222,3 +222,28 @@ test "a run skips only ticks in which nothing could happen, and no poll" (small:
     }
   }
 }
+
+// A worker may be cut off from one of those that it sends to, while it still hears from the rest.
+test "outages cost only a few packets for each job and each tick" (
+  small: SmallSetup,
+  length: Small,
+) {
+  model = parse(`
+    {"until": 9999, "stations": [
+      {"name": "a", "jobs": 3000, "service": {"min": 1, "max": 1}, "next": ["b", "c"]},
+      {"name": "b", "service": {"min": 1, "max": 1}},
+      {"name": "c", "service": {"min": 1, "max": 1}}]}
+    `)
+  faults = Faults { loss: small.loss / 4, repeats: small.repeats, delay: 5, outage: 200 * length }
+  setup = Setup {
+    ..usual,
+    workers: 1 + small.workers / 2,
+    speed: small.speed,
+    faults,
+    seed: small.seed,
+  }
+
+  totals = run(model, setup, _ => {})
+  expect totals.events_run - totals.events_undone == 6000
+  expect totals.traffic.sent <= 10 * 3000 + 8 * totals.ticks
+}
