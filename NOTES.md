@@ -27,6 +27,7 @@ None.
     undoes nothing is held back only by `--window` and `--max-states`.
 15. Every line reaches a pipe or a file within about a second of being printed. For that, any loop that
     can run long without printing has to call `Progress.step`.
+16. The packets that a long outage costs in each tick don't grow with the messages that are waiting.
 
 ## Other rules that a user would notice
 - The network never changes a packet, and no node crashes or loses its memory.
@@ -54,6 +55,8 @@ None.
 - "Settled up to time T" leaves T itself open. A worker hears of it in the next round's poll.
 - An event is printed once every worker has heard that it's settled.
 - An unconfirmed message is sent again after twice `--delay`, and an unanswered poll after `--period`.
+  Once a worker has left retries unanswered for six times `--delay`, each sender retries only 32 of
+  its messages to it. The rest are all sent as soon as it confirms any.
 - With `--outage N`, each stretch of N ticks after the first has an even chance that one worker is cut
   off. Packets that were already in flight still arrive.
 - `--loss 100` is refused, since the run could never end.

@@ -13,12 +13,36 @@ pub data Letter { id: LetterId, message: Message }
 
 data Retry { due: Tick, id: LetterId }
 
+// A receiver that leaves retries unanswered for this many timeouts may be cut off. Only a few
+// probes are then sent to it again, and the other retries are put aside until it confirms any
+// letter.
+const timeouts_before_probing = 3
+const max_probes = 32
+
+type Silence { since: Tick, probes: Set<LetterId> = Set(), put_aside: List<LetterId> = [] }
+  // Letters are only put aside behind a probe, and a probe never is.
+  claim @put_aside.is_empty() or @probes.size == max_probes
+  claim every probe in @probes { not @put_aside.has(probe) }
+
+// Returns false if this retry is to be sent now.
+fn Silence.puts_aside(edit self, id: LetterId, now: Tick, timeout: Tick) -> Bool {
+  claim @put_aside == if result { old @put_aside + [id] } else { old @put_aside }
+  claim every probe in @probes { probe == id or (old @probes).has(probe) }
+
+  if now - @since < timeouts_before_probing * timeout { return false }
+  if @probes.size < max_probes { @probes.add(id) }
+  if @probes.has(id) { return false }
+  @put_aside.push(id)
+  true
+}
+
 pub type Outbox {
   pub readonly from: Size,
   posted_to: Map<Size, Size> = Map(),
   pub readonly unconfirmed: Map<LetterId, Message> = Map(),
   unsent: List<LetterId> = [],
   retries: Deque<Retry> = Deque(),
+  silences: Map<Size, Silence> = Map(),  // For each receiver with a retry since its last receipt.
   // Every message that has ever been posted, with the one letter that carries it.
   pub readonly posted: ProofOnly<SpecMap<Message, LetterId>> =
     proof_only(SpecMap<Message, LetterId>()),
@@ -30,8 +54,12 @@ pub type Outbox {
   claim every message: Message {
     if @posted.get(message) is some(id) { id.from == @from and id.number < @count_to(id.to) }
   }
-  // A letter is never forgotten: until it's confirmed, it's waiting to be sent or sent again.
-  claim every id, _ in @unconfirmed { @unsent.has(id) or is_to_be_retried(id, @retries.items()) }
+  // A letter is never forgotten: until it's confirmed, it's waiting to be sent or sent again, or
+  // it's put aside behind probes to the same receiver that are.
+  claim every id, _ in @unconfirmed {
+    @unsent.has(id) or is_to_be_retried(id, @retries.items()) or is_put_aside(id, @silences)
+  }
+  claim are_probed(@silences, @unconfirmed)
   // No letter carries two messages.
   claim every a: Message {
     every b: Message {
@@ -41,6 +69,16 @@ pub type Outbox {
 
 spec fn is_to_be_retried(id: LetterId, retries: [Retry]) -> Bool {
   any retry in retries { retry.id == id }
+}
+
+spec fn is_put_aside(id: LetterId, silences: Map<Size, Silence>) -> Bool {
+  silences.get(id.to) is some(silence) and silence.put_aside.has(id)
+}
+
+spec fn are_probed(silences: Map<Size, Silence>, unconfirmed: Map<LetterId, Message>) -> Bool {
+  every to, silence in silences {
+    every probe in silence.probes { probe.to == to and unconfirmed.has(probe) }
+  }
 }
 
 // How many letters it has ever posted to this worker.
@@ -97,24 +135,46 @@ pub fn Outbox.post(edit self, to: Size, message: Message) {
   @posted = proof_only(@posted.with_entry(message, id))
 }
 
-pub fn Outbox.confirm(edit self, id: LetterId) { _ = @unconfirmed.swap_remove(id) }
+pub fn Outbox.confirm(edit self, id: LetterId) {
+  // Any receipt puts all the letters for its sender back in line.
+  claim not @silences.has(id.to)
 
-// The letters to send now: new ones, and those that have waited `timeout` to be confirmed.
+  _ = @unconfirmed.swap_remove(id)
+  if @silences.swap_remove(id.to) is some(silence) { @unsent.extend(silence.put_aside) }
+}
+
+// The letters to send now: new ones, and those that have waited `timeout` to be confirmed, unless
+// they're put aside.
 pub fn Outbox.due_letters(edit self, now: Tick, timeout: Tick) -> List<Letter> {
   claim every letter in result { @holds(letter) }
-  claim identical(self, Outbox { ..old self, unsent: @unsent, retries: @retries })
+  claim identical(self, Outbox {
+    ..old self,
+    unsent: @unsent,
+    retries: @retries,
+    silences: @silences,
+  })
 
   var due = replace(edit @unsent, []), letters = List<Letter>()
   while @retries.first() is some(retry) and retry.due <= now {
-    invariant every id, _ in @unconfirmed { due.has(id) or is_to_be_retried(id, @retries.items()) }
+    invariant every each, _ in @unconfirmed {
+      due.has(each) or is_to_be_retried(each, @retries.items()) or is_put_aside(each, @silences)
+    }
 
-    due.push(retry.id)
+    invariant are_probed(@silences, @unconfirmed)
+
+    Progress.step()
+    id = retry.id
     @retries.pop_front()
+    if not @unconfirmed.has(id) { continue }
+    edit silence = @silences.get_or_insert_by(id.to, () => Silence { since: now })
+    if not silence.puts_aside(id, now, timeout) { due.push(id) }
   }
 
   for at, id in due {
     invariant every each, _ in @unconfirmed {
-      due[at..].has(each) or is_to_be_retried(each, @retries.items())
+      due[at..].has(each)
+        or is_to_be_retried(each, @retries.items())
+        or is_put_aside(each, @silences)
     }
 
     Progress.step()

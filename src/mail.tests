@@ -32,6 +32,24 @@ test "a letter holds the time back until it's confirmed, even if it's not yet se
   expect outbox.earliest_time() == end_of_time
 }
 
+test "a silent receiver gets only probes, until any receipt from it brings back the rest" {
+  var outbox = Outbox.new(0)
+  for time in 0..100 { outbox.post(1 + time % 2, message_at(time)) }
+  for now in 0..=30 by 10 { expect outbox.due_times(now).size == 100 }
+  for now in 40..=90 by 10 {
+    expect outbox.due_times(now) == List.filled_by(64, time => time)
+  }
+
+  expect outbox.earliest_time() == 0
+
+  // A new letter is still sent at once.
+  outbox.post(1, message_at(100))
+  expect outbox.due_times(91) == [100]
+
+  outbox.confirm(LetterId { from: 0, to: 2, number: 49 })
+  expect outbox.due_times(92) == List.filled_by(17, at => 65 + 2 * at)
+}
+
 type Small = Int where 0 <= it <= 3
 
 test "each letter is accepted the first time, and never again" (letters: List<(Small, Small)>) {
