@@ -20,6 +20,7 @@ const timeouts_before_probing = 3
 const max_probes = 32
 
 type Silence { since: Tick, probes: Set<LetterId> = Set(), put_aside: List<LetterId> = [] }
+  claim @probes.size <= max_probes
   // Letters are only put aside behind a probe, and a probe never is.
   claim @put_aside.is_empty() or @probes.size == max_probes
   claim every probe in @probes { not @put_aside.has(probe) }
@@ -214,6 +215,7 @@ pub fn Inbox.has(self, from: Size, number: Size) -> Bool {
 pub fn Inbox.accept(edit self, from: Size, number: Size) -> Bool {
   // A letter is accepted the first time that it comes, and never again.
   claim result == not (old self).has(from, number)
+  claim result or identical(self, old self)
   claim every sender: Size {
     every other: Size {
       @has(sender, other) == ((old self).has(sender, other) or (sender == from and other == number))

@@ -241,6 +241,7 @@ pub fn Timeline.receive(edit self, message: Message) -> List<Step> {
 
   // Nothing from before the message's time is undone, and all that's undone is returned.
   claim (old @done).items() == @done.items() + result.reversed()
+  claim old @done.size == @done.size + result.size
   claim every step in result { step.event.time() >= message.event.time() }
   claim every step in result {
     every kept in @done.items() { kept.event.time() <= step.event.time() }

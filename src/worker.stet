@@ -257,6 +257,8 @@ fn Worker.obey(edit self, message: Message) -> Effect {
   proved require @owes_nothing(), @can_obey(message), message.event.time() >= @settled
   claim @owes_nothing() and @has_only_sent(old self) and @has_obeyed(old self, message)
   claim @has_only_worked(old self) and @stays_clear(old self, message.event.time())
+  claim old @timeline.done.size
+    == @timeline.done.size + if result is :rollback(undone, _) { undone } else { 0 }
 
   was_canceled = @timeline.awaits(message.event)
   undone = @timeline.receive(message)
@@ -289,6 +291,7 @@ fn Worker.cancel_effects_of(edit self, undone: [Step]) -> Size {
   }
 
   claim @has_only_worked(old self) and @has_heard_nothing(old self)
+  claim @timeline.done.size == old @timeline.done.size
   claim every time: Time {
     if (old self).is_clear_before(time) and every step in undone { step.event.time() >= time } {
       @is_clear_before(time) and @timeline.keeps_past(old @timeline, time)
