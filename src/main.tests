@@ -626,6 +626,28 @@ test "the report is the same under a limit on states" with scenarios {
   )
 }
 
+test "a count of 1000 has no comma" with scenarios {
+  output: List<Text> = [
+    "settled   tick 12: round 1, up to the end",
+    "released  tick 21: worker 0 frees 1000 saved states from before the end",
+  ]
+  events = List.filled_by(1000, job => {
+    "event     time 0: job {job} reaches s0, waits {job}, leaves the model at {job + 1}"
+  })
+
+  totals: List<Text> = [
+    "total     ticks 21, rounds 1, rollbacks 0",
+    "total     events run 1000, undone 0, settled 1000",
+    "total     states released 1000, most held at once 1000",
+    "total     packets sent 4, lost 0, repeated 0",
+  ]
+  expect_output(
+    starting_with([1000], 5),
+    "--workers 1 --speed 1000000 --loss 0 --repeats 0 --delay 1",
+    (output + events + totals).join("\n"),
+  )
+}
+
 // Standard output as the reader of a pipe gets it: in batches, one for each flush.
 shared type Pipe { buffer: List<Text> = [], batches: List<List<Text>> = [] }
 
