@@ -1,5 +1,8 @@
 import ./model { Arrival }
+import ./network { Traffic }
+import ./report { Row }
 import ./samples
+import ./timeline { Event }
 
 fn stations_named(first: Str, second: Str) -> Model {
   service = `"service": {"min": 1, "max": 1}`
@@ -32,6 +35,63 @@ test "no two visits read alike, even if a station is named after a word of their
   for word in words {
     model = stations_named("other", word)
     expect Set.of(visits.map(visit => event(model, visit))).size == visits.size
+  }
+}
+
+type Count = Int where 1 <= it <= 1_000_000_000_000
+
+// One line of each kind, with this for each of its whole numbers.
+fn lines_with(n: Count) -> List<Text> {
+  model = stations_named("a", "b")
+  arrival = Arrival { time: n, job: n, station: 0 }
+  message = Message { kind: :event, event: Event { arrival, origin: 0, serial: 0 } }
+  happenings: List<Happening> = [
+    :event(Visit { arrival, starts: 2 * n, leaves: n, next: none }),
+    :rollback(n, message, n, n),
+    :canceled_early(n, message),
+    :round_over(n, n),
+    :released(n, n, n),
+  ]
+  totals = Totals {
+    ticks: n,
+    events_run: n,
+    events_undone: n,
+    rollbacks: n,
+    rounds: n,
+    states_released: n,
+    most_states_held: n,
+    traffic: Traffic { sent: n, lost: n, repeated: n },
+  }
+
+  figures = Figures {
+    from: 0,
+    to: n,
+    came: n,
+    done: n,
+    holds: n,
+    longest_wait: n,
+    longest_queue: n,
+  }
+
+  happenings.map(what => happening(model, n, what))
+    + summary(totals)
+    + slice(model, [Row { station: 0, figures }])
+    + whole_span(model, Summary { stations: [figures], left: n, bottleneck: 0 })
+}
+
+// A line with a 7 in it shows where the number goes.
+test "every whole number in every line is in plain digits" (n: Count) {
+  if n == 1 { return }  // Its nouns differ.
+  expect lines_with(n) == lines_with(7).map(line => line.replace("7", n.to_radix(10, 1)))
+}
+
+test "only a count of 1 has a singular noun" {
+  for words in ["undoes 1 event, sends 1 cancellation", "frees 1 saved state from"] {
+    expect lines_with(1).any(line => line.contains(words))
+  }
+
+  for words in ["undoes 2 events, sends 2 cancellations", "frees 2 saved states from"] {
+    expect lines_with(2).any(line => line.contains(words))
   }
 }
 
