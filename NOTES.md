@@ -51,7 +51,7 @@ None.
   It's wary while that's more than 200 above the number of states that it holds. It then runs nothing
   past the settled time, except that a release which leaves it wary lets it run 4 events for each state.
 - A rollback's line counts only the cancellations that go to other workers.
-- In `rollback` and `released` lines, a count of 1,000 or more has commas. No other number does.
+- Every count in the output is in plain digits, with no commas.
 - "Settled up to time T" leaves T itself open. A worker hears of it in the next round's poll.
 - An event is printed once every worker has heard that it's settled.
 - An unconfirmed message is sent again after twice `--delay`, and an unanswered poll after `--period`.

@@ -42,8 +42,8 @@ pub fn happening(model: Model, tick: Tick, what: Happening) -> Text {
     :event(visit) => event(model, visit)
     :rollback(worker, cause, undone, cancellations_sent) => {
       "rollback  tick {tick}: worker {worker} gets {describe(model, cause)}, "
-        + "undoes {undone.with_noun("event", "events")}, "
-        + "sends {cancellations_sent.with_noun("cancellation", "cancellations")}"
+        + "undoes {counted(undone, "event")}, "
+        + "sends {counted(cancellations_sent, "cancellation")}"
     }
     :canceled_early(worker, message) => {
       "dropped   tick {tick}: worker {worker} gets {describe(model, message)}, "
@@ -52,9 +52,14 @@ pub fn happening(model: Model, tick: Tick, what: Happening) -> Text {
     :round_over(round, settled) => "settled   tick {tick}: round {round}, up to {moment(settled)}"
     :released(worker, before, states) => {
       "released  tick {tick}: worker {worker} frees "
-        + "{states.with_noun("saved state", "saved states")} from before {moment(before)}"
+        + "{counted(states, "saved state")} from before {moment(before)}"
     }
   }
+}
+
+// Scripts read these counts, so they can't have the commas of `with_noun`.
+fn counted(count: Size, noun: Str) -> Text {
+  if count == 1 { "1 {noun}" } else { "{count} {noun}s" }
 }
 
 fn describe(model: Model, message: Message) -> Text {
