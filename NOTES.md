@@ -10,7 +10,8 @@ None.
 4. Nothing before the settled time is ever undone, and a state is only released once it's before
    the settled time.
 5. A cancellation removes exactly its own event, even if it arrives first.
-6. As long as some packets get through, the run ends, with every saved state released.
+6. As long as some packets get through, every message is delivered and the run ends, with every
+   saved state released.
 7. A stretch of the model's time in which nothing happens is soon crossed, however long it is.
 8. Every figure in the report is what the settled history gives. Undone work never counts, so the
    report is the same for any workers and faults as in order.
@@ -23,8 +24,8 @@ None.
     if all of them are at the settled time that it has heard of.
 13. `--max-states` changes no line of the settled history or of the report. A run that never reaches
     the limit prints just what it would without it.
-14. However bad the network is, a run undoes only a few events for each that it settles. A worker that
-    undoes nothing is held back only by `--window` and `--max-states`.
+14. However bad the network is, a worker can't keep undoing more than a few events for each of its own
+    that's settled. One that undoes nothing is held back only by `--window` and `--max-states`.
 15. Every line reaches a pipe or a file within about a second of being printed. For that, any loop that
     can run long without printing has to call `Progress.step`.
 16. The packets that a long outage costs in each tick don't grow with the messages that are waiting.

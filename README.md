@@ -26,10 +26,12 @@ The `event` lines are the settled history. These two commands print the same one
 
 `--help` lists the options. The exit code is 2 for a bad option or model.
 
-If workers are much faster than the network (`--speed`), they undo nearly all that they run, and a
-run can take very long. `--window N` cuts that waste, by keeping them within N of the settled time.
-Choose an N of about two service times. On two stations that take 1 each, `--speed 100` took a
-minute with no window, 25 s with `--window 20` and a quarter of a second with `--window 2`.
+Every line reaches a pipe or a file within about a second, so a slow run can be watched or stopped.
+
+If workers are much faster than the network, as with a high `--speed`, `--loss` or `--delay`, most
+of what they run ahead is undone. A worker that undoes over about 8 events for each that's settled
+holds itself back. `--window N` can cut the waste further, by keeping workers within N of the
+settled time. Choose an N of about two service times.
 
 `--max-states N` gives a limit in saved states instead, from 1 to 10^9. A worker that holds N stops
 running ahead, until a release or a rollback leaves it fewer. Either option can hold a worker back,
@@ -97,6 +99,7 @@ report is just `model     nothing to measure`.
 | network, simulation, merge | The faults, the ticks that drive it all, and one history from the workers' released steps |
 | figures | What a station's figures are |
 | meter, report, report_terms | One station's running figures, the span and its slices, and the terms that their claims use |
+| progress | Flushing the output during long work |
 
 In a round, each worker reports the earliest time among its waiting events and its messages that
 have no receipt yet. The least report is the settled time. A receipt says which round its sender has
@@ -104,8 +107,11 @@ reported in, and a worker that's behind reports before it takes the receipt. So 
 between two reports.
 
 An event that was sent by mistake can go round and round the stations, just ahead of its
-cancellation. So a worker that keeps undoing its work, and has none of it settled, stops running
-ahead until some is. That lets the cancellation catch up.
+cancellation. So a worker that undoes far more than it keeps turns *wary*, and runs ahead only as far
+as its settled work earns. That lets the cancellations catch up.
+
+A worker that gets no receipts from another sends it only a few of its messages again, as probes.
+The first receipt brings back the rest.
 
 ## What's proved
 
@@ -128,13 +134,20 @@ For any number of workers, and any loss, repetition, delay or order of packets:
   cancellation is on its way.
 - A worker sends each event that it causes, a cancellation for each one whose cause it undoes, and no
   other message. No two events share an identity, and no worker acts on a message twice.
-- A message stays in line to be sent again until it's confirmed. That it's then sent is only tested.
+- Until a message is confirmed, it's in line to be sent again, or is put aside behind probes to the
+  same worker that are. Any receipt from that worker puts it back in line. That it's then sent is
+  only tested.
 - A worker runs its events in order, and its messages to itself cause no rollback. A rollback leaves
   each station just as the remaining events left it.
 - Running ahead never takes a worker past its limit on saved states. It can hold more, but only if
   all of them are at the settled time that it has heard of. Nothing limits how many those are.
 - On its turn, a worker never holds back an event at that time, and the limit doesn't stop a worker
   that holds fewer states. That it gets its turns is only tested.
+- A worker only gets nearer to being wary by undoing events, and one with no waste is held back only
+  by `--window` and `--max-states`.
+
+No run is started on a model with more jobs than its limit. The limits' values, and that a model at
+the limit is run, are only tested.
 
 **The report's figures are what the settled history gives,** in order or on any workers. That covers
 came, done, holds, the time spent busy, the total and greatest wait and queue, and left. Turning the
@@ -163,6 +176,9 @@ totals into means and percentages is only tested.
 ## What's only tested
 
 - Every run ends. That's tried on generated models and faults, and against a hostile network.
+- On a very bad network, a run undoes only a few events for each that it settles. A long outage costs
+  only a few packets for each job and each tick.
+- No line waits in a pipe's buffer through long work.
 - A stretch of time with no events is soon crossed, so `until` can be far past the last job.
 - A worker that's far ahead, and holds many saved states, doesn't slow the rounds.
 - The limit that the workers are given is the one in `--max-states`, and a run that never reaches it
@@ -174,7 +190,7 @@ totals into means and percentages is only tested.
 - The options, the wording of every line, and all that's in the lines about workers and totals.
 - Each of the report's lines is printed, in its place, and is rounded correctly. The span ends when
   every job has left the model. The figures are also compared with a plain version.
-- The report's empty slices and idle stations cost no time, and its slices reach a pipe during the run.
+- The report's empty slices and idle stations cost no time.
 - No two visits read alike, whatever the stations are named.
 
 The history is also compared with a separate simulator that has real queues and makes its own draws,
