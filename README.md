@@ -143,8 +143,7 @@ For any number of workers, and any loss, repetition, delay or order of packets:
   all of them are at the settled time that it has heard of. Nothing limits how many those are.
 - On its turn, a worker never holds back an event at that time, and the limit doesn't stop a worker
   that holds fewer states. That it gets its turns is only tested.
-- A worker only gets nearer to being wary by undoing events, and one with no waste is held back only
-  by `--window` and `--max-states`.
+- A worker that has undone nothing is never wary, so only `--window` and `--max-states` hold it back.
 
 No run is started on a model with more jobs than its limit. The limits' values, and that a model at
 the limit is run, are only tested.

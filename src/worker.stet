@@ -92,7 +92,7 @@ pub type Worker {
 // One worker for each share of the model's stations, with the jobs that start there.
 pub fn share_out(model: Model, count: Size) -> List<Worker> {
   claim result.size == count
-  claim every worker in result { worker.timeline.done.is_empty() }
+  claim every worker in result { worker.timeline.done.is_empty() and worker.waste == 0 }
   claim every worker in result {
     worker.is_new() and worker.layout == Layout { stations: model.stations.size, workers: count }
   }
