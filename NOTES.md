@@ -4,34 +4,31 @@
 None.
 
 ## Rules that must always hold
-1. The settled history is the one that I'd get by running the same model in order on one worker.
-2. The settled time never moves backward.
-3. The settled time never passes an event or a cancellation that hasn't been delivered.
-4. Nothing before the settled time is ever undone, and a state is only released once it's before
-   the settled time.
-5. A cancellation removes exactly its own event, even if it arrives first.
-6. As long as some packets get through, every message is delivered and the run ends, with every
+1. The settled history, and every figure in the report, is what the same model gives in order on one
+   worker. No choice of workers, faults, `--window` or `--max-states` changes a line of either.
+2. The settled time never moves backward, and never passes an event or a cancellation that hasn't been
+   delivered.
+3. Nothing before the settled time is ever undone. A state is only released, and a time is only
+   reported on, once it's before the settled time.
+4. A cancellation removes exactly its own event, even if it arrives first.
+5. As long as some packets get through, every message is delivered and the run ends, with every
    saved state released.
-7. A stretch of the model's time in which nothing happens is soon crossed, however long it is.
-8. Every figure in the report is what the settled history gives. Undone work never counts, so the
-   report is the same for any workers and faults as in order.
-9. No line reports on a time that isn't settled.
-10. No job is lost or counted twice: a station's slices add up to its came and done, and each slice's
-    holds is what the station held before, plus came, less done.
-11. Slices and stations that print nothing cost no time, and the report's memory doesn't grow with
-    the length of the history.
-12. Running ahead never takes a worker past `--max-states`. It holds more saved states than that only
-    if all of them are at the settled time that it has heard of.
-13. `--max-states` changes no line of the settled history or of the report. A run that never reaches
-    the limit prints just what it would without it.
-14. However bad the network is, a worker can't keep undoing more than a few events for each of its own
-    that's settled. One that undoes nothing is held back only by `--window` and `--max-states`.
-15. Every line reaches a pipe or a file within about a second of being printed. For that, any loop that
+6. No job is lost or counted twice: a station's slices add up to its came and done, and each slice's
+   holds is what the station held before, plus came, less done.
+7. Running ahead never takes a worker past `--max-states`. It holds more saved states than that only
+   if all of them are at the settled time that it has heard of.
+8. However bad the network is, a worker can't keep undoing more than a few events for each of its own
+   that's settled. One that undoes nothing is held back only when it reaches `--window` or
+   `--max-states`.
+9. A stretch of the model's time in which nothing happens is soon crossed, however long it is. Slices
+   and stations that print nothing cost no time.
+10. The report's memory grows only with the number of jobs and stations, and not with the length of
+    the history.
+11. The packets that a long outage costs in each tick don't grow with the messages that are waiting.
+12. Every line reaches a pipe or a file within about a second of being printed. For that, any loop that
     can run long without printing has to call `Progress.step`.
-16. The packets that a long outage costs in each tick don't grow with the messages that are waiting.
 
 ## Other rules that a user would notice
-- The network never changes a packet, and no node crashes or loses its memory.
 - One coordinator gathers every worker's answer in each round. While it can't reach a worker, work
   goes on but nothing more is settled.
 - There's no window by default, so memory grows with `--speed`.
@@ -68,5 +65,3 @@ None.
 - A job whose last service ends just at `until` counts in `left`. One that's bound for another
   station then hasn't left the model.
 - `--quiet` wins over `--history`, and leaves out the `total` lines too.
-- The report remembers when each job that's at a station will leave it, so its memory grows with the
-  number of jobs and stations.
