@@ -87,6 +87,69 @@ test "a run repeats exactly, and each option changes the run but not the history
   })
 }
 
+test "jobs from two stations are served in the order that they came, and then by number"
+    with scenarios {
+  source = `
+    {"until": 3, "stations": [
+      {"name": "slow", "jobs": 1, "service": {"min": 2, "max": 2}, "next": ["merge"]},
+      {"name": "quick", "jobs": 2, "service": {"min": 1, "max": 1}, "next": ["merge"]},
+      {"name": "merge", "jobs": 0, "service": {"min": 3, "max": 3}, "next": []}]}
+    `
+  expect_output(
+    source,
+    "--history",
+    """
+      event     time 0: job 0 reaches slow, waits 0, leaves for merge at 2
+      event     time 0: job 1 reaches quick, waits 0, leaves for merge at 1
+      event     time 0: job 2 reaches quick, waits 1, leaves for merge at 2
+      event     time 1: job 1 reaches merge, waits 0, leaves the model at 4
+      event     time 2: job 0 reaches merge, waits 2, leaves the model at 7
+      event     time 2: job 2 reaches merge, waits 5, leaves the model at 10
+      """,
+  )
+}
+
+const recorded_help: [u8] = embed "recorded/help.txt"
+const recorded_workshop: [u8] = embed "recorded/workshop.txt"
+const recorded_wary_workers: [u8] = embed "recorded/wary_workers.txt"
+const recorded_probes: [u8] = embed "recorded/probes.txt"
+
+test "the help is as recorded" with scenarios {
+  with_tool(() => {
+    expect run_command("--help") == CommandResult { stdout: recorded_help.utf8_lossy() }
+  })
+}
+
+test "the workshop's run is as recorded" with scenarios {
+  expect_output(workshop_source, "", recorded_workshop.trim_end().utf8_lossy())
+}
+
+test "a run with wary workers is as recorded" with scenarios {
+  source = `
+    {"until": 24, "stations": [
+      {"name": "a", "jobs": 1, "service": {"min": 1, "max": 1}, "next": ["b"]},
+      {"name": "b", "jobs": 1, "service": {"min": 1, "max": 1}, "next": ["a"]}]}
+    `
+  expect_output(
+    source,
+    "--workers 2 --speed 100 --period 200 --seed 8",
+    recorded_wary_workers.trim_end().utf8_lossy(),
+  )
+}
+
+test "a run with probes is as recorded" with scenarios {
+  source = `
+    {"until": 1000, "stations": [
+      {"name": "a", "jobs": 60, "service": {"min": 1, "max": 1}, "next": ["b"]},
+      {"name": "b", "jobs": 0, "service": {"min": 1, "max": 1}, "next": []}]}
+    `
+  expect_output(
+    source,
+    "--workers 2 --speed 8 --loss 0 --repeats 0 --delay 1 --period 50 --outage 10 --seed 11",
+    recorded_probes.trim_end().utf8_lossy(),
+  )
+}
+
 // These totals were recorded, so they only notice a change, such as an option that's passed on
 // wrongly.
 test "a run with every option is as it was" with scenarios {
@@ -122,6 +185,7 @@ test "options under which no run could end are refused" with scenarios {
     for option in ["workers 0", "speed 0", "period 0", "loss 100", "delay 0", "outage 0"] {
       outcome = run_command("pair.json --{option}")
       expect outcome.exit_code == 2 and outcome.stdout.is_empty()
+      expect outcome.stderr.contains("--{option.cut(' ').0}")
     }
   })
 }
@@ -135,6 +199,8 @@ test "a model that can't be used is refused" with scenarios {
     expect run_command("other.json") == refused(`"other.json": no such file or folder`)
     expect run_command("-", input: pair.replace(`["paint"]`, `["drill"]`))
       == refused("no station is named drill")
+    expect run_command("-", input: pair.replace("paint", "saw"))
+      == refused("two stations are named saw")
     expect run_command("-", input: "\{}") == refused(`"until": is needed`)
   })
 }
@@ -276,6 +342,26 @@ test "of the busiest stations, the bottleneck has the longest queue, and then is
       station   c from 0 to 8: came 2, done 1, holds 1, busy 100.00%, wait mean 3.50 max 7, queue mean 0.88 max 1
       station   d from 0 to 8: came 2, done 2, holds 0, busy 25.00%, wait mean 0.50 max 1, queue mean 0.13 max 1
       model     from 0 to 8: left 5, bottleneck b
+      """,
+  )
+}
+
+test "a job that's done just at the end has left, unless it's bound for another station"
+    with scenarios {
+  source = `
+    {"until": 4, "stations": [
+      {"name": "a", "jobs": 1, "service": {"min": 4, "max": 4}, "next": []},
+      {"name": "b", "jobs": 1, "service": {"min": 4, "max": 4}, "next": ["c"]},
+      {"name": "c", "jobs": 0, "service": {"min": 1, "max": 1}, "next": []}]}
+    `
+  expect_output(
+    source,
+    "--history --report --quiet",
+    """
+      station   a from 0 to 4: came 1, done 1, holds 0, busy 100.00%, wait mean 0.00 max 0, queue mean 0.00 max 0
+      station   b from 0 to 4: came 1, done 1, holds 0, busy 100.00%, wait mean 0.00 max 0, queue mean 0.00 max 0
+      station   c from 0 to 4: came 0, done 0, holds 0, busy 0.00%, wait mean - max -, queue mean 0.00 max 0
+      model     from 0 to 4: left 1, bottleneck a
       """,
   )
 }
