@@ -8,8 +8,9 @@ import ./history {
 import ./mail { Letter, LetterId, Tick }
 import ./model { Arrival, Model, Time, Visit, job_begins_once }
 import ./rounds { Coordinator, Poll, Report }
+import ./throttle { Limits, StateLimit }
 import ./timeline { Event, Message, Step, state_by_visits }
-import ./worker { Effect, Receipt, StateLimit, Worker, share_out }
+import ./worker { Effect, Receipt, Worker, share_out }
 
 pub type Packet = letter(Letter) | receipt(Receipt) | poll(Poll) | report(Report)
 
@@ -32,11 +33,13 @@ pub type Cluster {
   // Every packet that any node has ever sent.
   pub readonly sent: ProofOnly<SpecSet<Packet>> = proof_only(SpecSet<Packet>()),
   pub readonly model: ProofOnly<Model>,
+  pub readonly limits: ProofOnly<Limits>,
 }
   claim @workers.size >= 1
-  // Every worker runs the same model, from first to last.
+  // Every worker runs the same model under the same limits, from first to last.
   claim every worker in @workers { identical(worker.timeline.model, @model) }
-  claim every method { identical(@model, old @model) }
+  claim every worker in @workers { worker.throttle.limits == @limits }
+  claim every method { identical(@model, old @model) and @limits == old @limits }
   // Every worker has sent all the events and cancellations that its steps and rollbacks called for.
   claim every worker in @workers { worker.owes_nothing() }
   // Each of those reaches its timeline once, or is still being sent. See delivery.stet.
@@ -124,30 +127,30 @@ pub spec fn Cluster.is_within(self, max_states: StateLimit?) -> Bool {
   every worker in @workers { worker.is_within(max_states) }
 }
 
-pub fn Cluster.new(model: Model, workers: Size) -> Cluster {
+pub fn Cluster.new(model: Model, workers: Size, limits: Limits) -> Cluster {
   require workers >= 1
   claim identical(result.model, model) and every visit: Visit { not result.has_released(visit) }
   claim every worker in result.workers { worker.timeline.done.is_empty() }
+  claim result.limits == limits
 
-  shares = share_out(model, workers)
+  shares = share_out(model, workers, limits)
   proof agree_at_first(shares)
-  Cluster { workers: shares, coordinator: Coordinator.new(workers), model: proof_only(model) }
+  Cluster {
+    workers: shares,
+    coordinator: Coordinator.new(workers),
+    model: proof_only(model),
+    limits: proof_only(limits),
+  }
 }
 
 // Returns false if the worker has no event that it may run.
-pub fn Cluster.run_next(
-  edit self,
-  worker: Size,
-  model: Model,
-  window: Time? = none,
-  max_states: StateLimit? = none,
-) -> Bool {
+pub fn Cluster.run_next(edit self, worker: Size, model: Model) -> Bool {
   proved require identical(model, @model)
   claim identical(@sent, old @sent)
-  claim if (old self).is_within(max_states) { @is_within(max_states) }
+  claim if (old self).is_within(@limits.max_states) { @is_within(@limits.max_states) }
 
   spec before = @workers
-  has_run = @workers[worker].run_next(model, window, max_states)
+  has_run = @workers[worker].run_next(model)
   proof agree_after_work(before, @workers, worker)
   has_run
 }

@@ -54,9 +54,7 @@ fn Trial.timeout(self) -> Tick { 60 + @in_flight.size }
 fn Trial.take_step(edit self, edit dice: random.Rng) {
   worker = dice.below(@cluster.workers.size)
   match dice.below(20) {
-    0..=3 => {
-      _ = @cluster.run_next(worker, @model, max_states: @max_states)
-    }
+    0..=3 => { _ = @cluster.run_next(worker, @model) }
     4..=6 => @send(@cluster.due_letters(worker, @now, timeout: @timeout()))
     7 => @send(@cluster.poll())
     8 => if dice.choice(@ever_sent) is some(packet) { @deliver(packet) }
@@ -88,7 +86,12 @@ fn Trial.check_states_held(self) {
 }
 
 fn try_out(model: Model, workers: Size, seed: Int, max_states: StateLimit? = none) {
-  var trial = Trial { model, cluster: Cluster.new(model, workers), max_states }
+  var trial = Trial {
+    model,
+    cluster: Cluster.new(model, workers, Limits { max_states }),
+    max_states,
+  }
+
   var dice = random.new(seed)
   while trial.cluster.released_before() < end_of_time {
     trial.take_step(edit dice)

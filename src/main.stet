@@ -10,7 +10,7 @@ import ./network { Faults, Loss, Percent, Ticks }
 import ./progress
 import ./report { Report, SliceLength, Warmup }
 import ./simulation { Setup, Simulation, Speed, WorkerCount, event_comes_next, events_in }
-import ./worker { StateLimit }
+import ./throttle { Limits, StateLimit }
 
 // Runs a queueing model on optimistic workers, over a faulty simulated network. Prints the settled
 // history, the rollbacks, the rounds and the saved states that are released.
@@ -44,8 +44,7 @@ fn Options.setup(self) -> Setup {
   Setup {
     workers: @workers,
     speed: @speed,
-    window: @window,
-    max_states: @max_states,
+    limits: Limits { window: @window, max_states: @max_states },
     period: @period,
     faults,
     seed: @seed,

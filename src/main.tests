@@ -785,9 +785,15 @@ const straggler = `
   `
 
 test "no line is kept in the buffer through long work of any kind" with Stdout, Console = Pipe {} {
-  waiting = Setup { ..brisk, window: 0, period: 30_000 }
+  waiting = Setup { ..brisk, limits: Limits { window: 0 }, period: 30_000 }
   slow = Setup { ..brisk, faults: Faults { ..perfect, delay: 50 }, period: 1, seed: 3 }
-  steady = Setup { ..slow, workers: 1, speed: 4000, period: 100, max_states: 30_000 }
+  steady = Setup {
+    ..slow,
+    workers: 1,
+    speed: 4000,
+    period: 100,
+    limits: Limits { max_states: 30_000 },
+  }
 
   // In each run, every line with these words comes after long work.
   (source, setup, detail, length, words) = each<(Str, Setup?, Detail, SliceLength?, Str)>(

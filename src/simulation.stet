@@ -7,8 +7,8 @@ import ./merge { Merge }
 import ./model { Model, Time, Visit }
 import ./network { Faults, Network, Ticks, Traffic }
 import ./progress { Progress }
+import ./throttle { Limits }
 import ./timeline { Message, end_of_time }
-import ./worker { StateLimit }
 
 // Every job is in memory from the start, with a saved state.
 pub const max_jobs = 10_000_000
@@ -18,10 +18,9 @@ pub type Speed = Int where 1 <= it <= 1_000_000
 
 pub data Setup {
   workers: WorkerCount,
-  speed: Speed,                    // In each tick, a worker runs from none to this many events.
-  window: Time? = none,            // How far past the settled time a worker may run.
-  max_states: StateLimit? = none,  // How many saved states stop a worker from running ahead.
-  period: Ticks,                   // How often the coordinator polls.
+  speed: Speed,  // In each tick, a worker runs from none to this many events.
+  limits: Limits = Limits {},
+  period: Ticks,  // How often the coordinator polls.
   faults: Faults,
   seed: Int,
 }
@@ -61,7 +60,7 @@ pub type Simulation {
   claim @merge.complete_before <= @cluster.coordinator.settled
   claim is_history(@cluster.model, @merge.taken, @merge.complete_before)
   // Running ahead has taken no worker past the limit on its saved states.
-  claim @cluster.is_within(@setup.max_states)
+  claim @cluster.limits == @setup.limits and @cluster.is_within(@setup.limits.max_states)
   claim every method { @setup == old @setup }
 
 pub spec fn Simulation.runs(self, model: Model) -> Bool { identical(@cluster.model, model) }
@@ -79,7 +78,7 @@ pub fn Simulation.new(model: Model, setup: Setup) -> Simulation {
 
   Simulation {
     setup,
-    cluster: Cluster.new(model, setup.workers),
+    cluster: Cluster.new(model, setup.workers, setup.limits),
     network: Network.new(setup.faults, setup.workers, random.stream(setup.seed, 0)),
     dice: random.stream(setup.seed, 1),
     merge: Merge.new(),
@@ -140,7 +139,7 @@ pub fn Simulation.tick(edit self, model: Model) -> List<Happening> {
 // tick's draws are part of what a seed gives.
 fn Simulation.is_stalled(self) -> Bool {
   @network.is_empty()
-    and @cluster.workers.all(worker => worker.is_waiting(@setup.window, @setup.max_states))
+    and @cluster.workers.all(worker => worker.is_waiting())
     and @cluster.workers.any(worker => worker.is_wary())
 }
 
@@ -177,7 +176,7 @@ fn Simulation.work(edit self, worker: Size, model: Model) {
   proved require @runs(model)
 
   for _ in 0..@dice.between(0, @setup.speed) {
-    if not @cluster.run_next(worker, model, @setup.window, @setup.max_states) { break }
+    if not @cluster.run_next(worker, model) { break }
     Progress.step()
     @counts.events_run += 1
   }

@@ -1,6 +1,7 @@
 import system { FakeStdout, Stdout }
 import ./network { Percent }
 import ./samples { Sample, parse, plain_history, workshop, workshop_source }
+import ./throttle { StateLimit }
 
 with Stdout = FakeStdout.new()
 
@@ -61,15 +62,12 @@ fn SmallSetup.setup(self) -> Setup {
   SmallSetup { workers, speed, window, max_states, period, loss, repeats, delay, outage, seed } =
     self
   faults = Faults { loss, repeats, delay, outage: outage.map(length => Ticks(length)) }
-  Setup {
-    workers,
-    speed,
+  limits = Limits {
     window: window.map(limit => Time(limit)),
     max_states: max_states.map(most => StateLimit(most)),
-    period,
-    faults,
-    seed,
   }
+
+  Setup { workers, speed, limits, period, faults, seed }
 }
 
 test "the settled history is that of one worker" (sample: Sample, small: SmallSetup) {
@@ -86,8 +84,8 @@ test "a run ends at the extremes too" {
     Setup { ..usual, faults: Faults { ..rough, outage: 5000 } },
     Setup { ..usual, faults: Faults { ..rough, outage: 1, delay: 1 }, period: 2, workers: 1 },
     Setup { ..usual, workers: 200 },
-    Setup { ..usual, window: 0 },
-    Setup { ..usual, max_states: 1, speed: 1_000_000 },
+    Setup { ..usual, limits: Limits { window: 0 } },
+    Setup { ..usual, limits: Limits { max_states: 1 }, speed: 1_000_000 },
     Setup { ..usual, speed: 1_000_000, period: 10_000 },
   )
   _ = check(workshop(), setup)
@@ -104,7 +102,13 @@ test "no speed carries a worker past its limit, which is its own" (small: SmallS
       {"name": "quick", "jobs": 1, "service": {"min": 1, "max": 1}, "next": ["quick"]},
       {"name": "slow", "jobs": 1, "service": {"min": 2, "max": 2}, "next": ["slow"]}]}
     `)
-  setup = Setup { ..small.setup(), workers: 2, speed: 1_000_000, window: none, max_states: most }
+  setup = Setup {
+    ..small.setup(),
+    workers: 2,
+    speed: 1_000_000,
+    limits: Limits { max_states: most },
+  }
+
   expect check(model, setup).most_states_held == 2 * most
 }
 
@@ -127,7 +131,7 @@ test "the largest numbers that a model may have don't overflow" {
     """)
 
   var last_leaves = 0
-  _ = run(model, Setup { ..usual, seed, window: Int.max_value() }, happening => {
+  _ = run(model, Setup { ..usual, seed, limits: Limits { window: Int.max_value() } }, happening => {
     if happening is :event(visit) { last_leaves = visit.leaves }
   })
 
@@ -136,7 +140,10 @@ test "the largest numbers that a model may have don't overflow" {
 
 test "a run ends soon after its last job has left, however late the model's end is" {
   model = parse(workshop_source.replace(`"until": 20`, `"until": 1000000000000000000`))
-  setup = each(Setup { ..usual, speed: 100 }, Setup { ..usual, speed: 100, window: 100 })
+  setup = each(
+    Setup { ..usual, speed: 100 },
+    Setup { ..usual, speed: 100, limits: Limits { window: 100 } },
+  )
   var events = 0
   _ = run(model, setup, happening => match happening {
     :event(_) => events += 1
@@ -158,8 +165,7 @@ test "a stretch of time with no events is soon crossed" (sample: Sample, small: 
     ..small.setup(),
     workers: small.workers + 2,
     speed: 4 * small.speed,
-    window: none,
-    max_states: each(none, small.setup().max_states),
+    limits: Limits { max_states: each(none, small.setup().limits.max_states) },
   }
 
   var settled = 0, moves_since_event = 0
@@ -178,7 +184,7 @@ type Harshness = loss | delay | speed | outage
 
 // The setup with nothing to hold a worker back, and with workers that far outrun the network.
 fn SmallSetup.harsh(self, harshness: Harshness) -> Setup {
-  setup = Setup { ..@setup(), workers: @workers + 1, window: none, max_states: none }
+  setup = Setup { ..@setup(), workers: @workers + 1, limits: Limits {} }
   match harshness {
     :loss => Setup { ..setup, faults: Faults { ..setup.faults, loss: 90 } }
     :delay => Setup { ..setup, faults: Faults { ..setup.faults, delay: 50 * @delay } }

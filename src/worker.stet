@@ -5,6 +5,7 @@ part worker_terms
 import ./mail { Inbox, Letter, LetterId, Outbox, Tick }
 import ./model { Arrival, Model, Time }
 import ./rounds { Poll, Report }
+import ./throttle { Limits, StateLimit, Throttle }
 import ./timeline { Message, Step, Timeline, end_of_time, have_own_effects, is_caused_by }
 
 // Each worker has a run of neighboring stations. If there are too few, some workers have none.
@@ -33,27 +34,16 @@ pub type Effect =
   | canceled_early  // It was an event whose cancellation had come first.
   | rollback(undone: Size, cancellations_sent: Size)
 
-// An event that was sent by mistake can stay ahead of its cancellation, and cause more mistakes,
-// for as long as workers run it on trust. So a worker whose waste is more than `patience` above the
-// number of states that it holds turns wary, and then only a release lets it run ahead. It earns
-// less for a state than it's forgiven, so its waste falls even if all of that is undone.
-const patience = 200
-const forgiven_per_state = 8
-const earned_per_state = 4
-
-pub type StateLimit = Int where 1 <= it <= 1_000_000_000
-
 pub type Worker {
   pub readonly id: Size,
   pub readonly layout: Layout,
   pub readonly timeline: Timeline,
   pub readonly outbox: Outbox,
   pub readonly inbox: Inbox,
+  pub readonly throttle: Throttle,
   pub readonly round: Size = 0,     // The last round that it has reported in.
   pub readonly reported: Time = 0,  // What it reported then.
   pub readonly settled: Time = 0,   // The latest settled time that it has heard of.
-  waste: Size = 0,                  // The events that it has undone, less those forgiven.
-  allowance: Size = 0,              // How many more events it may run while it's wary.
 }
   claim @outbox.from == @id and @timeline.origin == @id and @id < @layout.workers
   claim @layout.is_share(@timeline.model, @id, @timeline.first_arrivals)
@@ -79,7 +69,12 @@ pub type Worker {
   // The settled time that a worker knows never moves backward.
   claim every method { @settled >= old @settled }
   // Only a letter adds to its waste, so a worker that undoes nothing is never wary.
-  claim every method except [receive_letter] { @waste <= old @waste }
+  claim every method except [receive_letter] { @throttle.waste <= old @throttle.waste }
+  // Only a release earns it an allowance, and only running an event spends that.
+  claim every method except [receive_poll, run_next] {
+    @throttle.allowance == old @throttle.allowance
+  }
+  claim every method { @throttle.limits == old @throttle.limits }
   claim every method { @timeline.has_same_start(old @timeline) }
   claim every method except [receive_poll] { @timeline.has_same_releases(old @timeline) }
   // Only running an event could take it past a limit on its states.
@@ -90,9 +85,13 @@ pub type Worker {
   }
 
 // One worker for each share of the model's stations, with the jobs that start there.
-pub fn share_out(model: Model, count: Size) -> List<Worker> {
+pub fn share_out(model: Model, count: Size, limits: Limits = Limits {}) -> List<Worker> {
   claim result.size == count
-  claim every worker in result { worker.timeline.done.is_empty() and worker.waste == 0 }
+  claim every worker in result {
+    worker.timeline.done.is_empty() and worker.throttle.waste == 0
+  }
+
+  claim every worker in result { worker.throttle.limits == limits }
   claim every worker in result {
     worker.is_new() and worker.layout == Layout { stations: model.stations.size, workers: count }
   }
@@ -131,42 +130,30 @@ pub fn share_out(model: Model, count: Size) -> List<Worker> {
     timeline: Timeline.new(model, id, shares[id]),
     outbox: Outbox.new(id),
     inbox: Inbox.new(),
+    throttle: Throttle.new(limits),
   })
 }
 
 pub fn Worker.is_wary(self) -> Bool {
-  claim if @waste == 0 { not result }
+  claim if @throttle.waste == 0 { not result }
 
-  @waste > patience + @timeline.done.size
+  @throttle.is_wary(held: @timeline.done.size)
 }
 
-// Whether its next event is more than `window` past the settled time, or past it at all while the
-// worker holds `max_states` saved states, or is wary and has used up its allowance. The earliest
-// event of all is never held back for good, since the rounds bring the settled time right up to it.
-fn Worker.is_held_back(self, window: Time?, max_states: StateLimit?) -> Bool {
-  // A full worker still runs an event at the settled time, since nothing is released until it has.
-  is_full = max_states is some(most) and @timeline.done.size >= most
-  is_spent = @allowance == 0 and @is_wary()
-  ((is_full or is_spent) and @timeline.next_time() > @settled)
-    or (window is some(limit) and @timeline.next_time() - @settled > limit)
+fn Worker.is_held_back(self) -> Bool {
+  @throttle.holds_back(ahead: @timeline.next_time() - @settled, held: @timeline.done.size)
 }
 
 // Whether it has nothing to run or to send until a packet comes.
-pub fn Worker.is_waiting(self, window: Time?, max_states: StateLimit?) -> Bool {
-  @outbox.unconfirmed.is_empty()
-    and (@is_held_back(window, max_states) or @timeline.next_time() == end_of_time)
+pub fn Worker.is_waiting(self) -> Bool {
+  @outbox.unconfirmed.is_empty() and (@is_held_back() or @timeline.next_time() == end_of_time)
 }
 
 // Runs the earliest event that this worker knows of. Returns false if there's none, or if it's held
 // back.
-pub fn Worker.run_next(
-  edit self,
-  model: Model,
-  window: Time? = none,
-  max_states: StateLimit? = none,
-) -> Bool {
+pub fn Worker.run_next(edit self, model: Model) -> Bool {
   proved require identical(model, @timeline.model), @owes_nothing()
-  claim @has_only_worked(Worker { ..old self, allowance: @allowance })
+  claim @has_only_worked(old self)
   claim @stays_clear(old self, end_of_time)
   claim @has_heard_nothing(old self)
 
@@ -174,18 +161,22 @@ pub fn Worker.run_next(
   claim if (old @timeline).next_time() <= @settled < end_of_time { result }
 
   // Running ahead never takes it past its limit on states.
+  spec max_states = (old @throttle).limits.max_states
   claim if (old self).is_within(max_states) { @is_within(max_states) }
 
   // Nor does the limit hold it back while it has fewer.
   spec next = (old @timeline).next_time()
   spec has_room = if max_states is some(most) { old @timeline.done.size < most }
-  spec is_near = if window is some(limit) { next <= (old @settled) + limit }
-  spec is_trusted = not (old self).is_wary() or old @allowance > 0
+  spec is_near = if (old @throttle).limits.window is some(window) {
+    next <= (old @settled) + window
+  }
+
+  spec is_trusted = not (old self).is_wary() or old @throttle.allowance > 0
   claim if @settled < next < end_of_time { result == (has_room and is_near and is_trusted) }
 
-  if @is_held_back(window, max_states) { return false }
+  if @is_held_back() { return false }
   step = @timeline.run_next(model) else return false
-  if @allowance > 0 { @allowance -= 1 }
+  @throttle.record_run()
   if step.caused is some(event) { _ = @send(Message { kind: :event, event }) }
   true
 }
@@ -236,7 +227,7 @@ pub fn Worker.receive_letter(edit self, letter: Letter) -> (Receipt, Effect) {
     or (@can_obey(letter.message) and letter.message.event.time() >= @settled)
   claim @stays_clear(old self, letter.message.event.time())
   claim @outbox.has_only_posted(old @outbox)
-  claim @waste == (old @waste) + (old @timeline.done.size) - @timeline.done.size
+  claim @throttle.waste == (old @throttle.waste) + (old @timeline.done.size) - @timeline.done.size
 
   // A repeat changes no event, and a new letter's message reaches the timeline.
   claim if (old @inbox).has(letter.id.from, letter.id.number) {
@@ -249,7 +240,7 @@ pub fn Worker.receive_letter(edit self, letter: Letter) -> (Receipt, Effect) {
 
   is_new = @inbox.accept(letter.id.from, letter.id.number)
   effect: Effect = if is_new { @obey(letter.message) } else { :repeat }
-  if effect is :rollback(undone, _) { @waste += undone }
+  if effect is :rollback(undone, _) { @throttle.record_rollback(undone) }
   (Receipt { letter: letter.id, round: @round }, effect)
 }
 
@@ -339,11 +330,7 @@ pub fn Worker.receive_poll(edit self, poll: Poll) -> (Report, List<Step>) {
   @report_in(poll.round)
   @settled = max(@settled, poll.settled)  // An old poll may come after a newer one.
   released = @timeline.release_before(@settled)
-  if not released.is_empty() {
-    @waste = max(0, @waste - forgiven_per_state * released.size)
-    @allowance = if @is_wary() { earned_per_state * released.size } else { 0 }
-  }
-
+  @throttle.record_release(released.size, held: @timeline.done.size)
   (Report { from: @id, round: @round, earliest: @reported }, released)
 }
 

@@ -103,39 +103,40 @@ test "a poll releases what it settles, and an old one takes nothing back" {
 }
 
 test "a window holds a worker back until more is settled" {
-  var workers = share_out(junction(), 1)
+  (window, held_at) = each((1, 7), (2, 13))
+  var workers = share_out(junction(), 1, Limits { window })
   edit worker = workers[0]
-  while worker.run_next(junction(), window: 1) {}
+  _ = worker.run_all()
   expect worker.timeline.next_time() == 5
   _ = worker.receive_poll(Poll { to: 0, round: 1, settled: 5 })
-  while worker.run_next(junction(), window: 2) {}
-  expect worker.timeline.next_time() == 13
+  _ = worker.run_all()
+  expect worker.timeline.next_time() == held_at
 }
 
 test "a full worker waits until a release leaves it fewer states" {
-  var workers = share_out(junction(), 1)
+  var workers = share_out(junction(), 1, Limits { max_states: 3 })
   edit worker = workers[0]
-  while worker.run_next(junction(), max_states: 3) {}
+  while worker.run_next(junction()) {}
   expect worker.timeline.done.map(step => step.event.time()) == [0, 0, 1]
   _ = worker.receive_poll(Poll { to: 0, round: 1, settled: 1 })
-  while worker.run_next(junction(), max_states: 3) {}
+  while worker.run_next(junction()) {}
   expect worker.timeline.done.map(step => step.event.time()) == [1, 5, 7]
 }
 
 test "a full worker still rolls back, and then goes on" {
-  var workers = share_out(junction(), 4)
+  var workers = share_out(junction(), 4, Limits { max_states: 1 })
   _ = workers[2].receive_letter(workers[0].run_all()[0])
-  expect workers[2].run_next(junction(), max_states: 1)
+  expect workers[2].run_next(junction())
   expect workers[2].receive_letter(workers[1].run_all()[0]).1
     == :rollback(undone: 1, cancellations_sent: 1)
-  while workers[2].run_next(junction(), max_states: 1) {}
+  while workers[2].run_next(junction()) {}
   expect workers[2].timeline.done.map(step => step.event.time()) == [1]
 }
 
 test "a full worker runs the events at the settled time, and no later one" {
-  var workers = share_out(junction(), 1)
+  var workers = share_out(junction(), 1, Limits { max_states: 1 })
   edit worker = workers[0]
-  while worker.run_next(junction(), max_states: 1) {}
+  while worker.run_next(junction()) {}
   expect worker.timeline.done.map(step => step.event.time()) == [0, 0]
 }
 
@@ -190,7 +191,7 @@ test "a wary worker earns more with each release, until its waste is forgiven" {
     `)
   var workers = share_out(model, 1), held = List<Size>()
   edit worker = workers[0]
-  worker.waste = 800
+  worker.throttle.record_rollback(800)
   for round in 1..=5 {
     while worker.run_next(model) {}
     held.push(worker.timeline.done.size)

@@ -131,8 +131,9 @@ pub spec fn Worker.has_given_up(self, earlier: Worker, letter: LetterId) -> Bool
     }
 }
 
-// Only its events have changed, and it has posted letters.
+// Only its events and its throttle have changed, and it has posted letters. Its waste is the same.
 spec fn Worker.has_only_worked(self, earlier: Worker) -> Bool {
-  identical(self, Worker { ..earlier, timeline: @timeline, outbox: @outbox })
+  identical(self, Worker { ..earlier, timeline: @timeline, outbox: @outbox, throttle: @throttle })
     and @outbox.has_only_posted(earlier.outbox)
+    and @throttle.waste == earlier.throttle.waste
 }
