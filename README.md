@@ -101,10 +101,10 @@ report is just `model     nothing to measure`.
 | meter, report, report_terms | One station's running figures, the span and its slices, and the terms that their claims use |
 | progress | Flushing the output during long work |
 
-In a round, each worker reports the earliest time among its waiting events and its messages that
-have no receipt yet. The least report is the settled time. A receipt says which round its sender has
-reported in, and a worker that's behind reports before it takes the receipt. So no message slips
-between two reports.
+In a round, each worker answers with the earliest time among its waiting events and its messages that
+have no receipt yet. The least answer is the settled time. A receipt says which round its sender has
+answered in, and a worker that's behind answers before it takes the receipt. So no message slips
+between two answers.
 
 An event that was sent by mistake can go round and round the stations, just ahead of its
 cancellation. So a worker that undoes far more than it keeps turns *wary*, and runs ahead only as far

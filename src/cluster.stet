@@ -7,12 +7,12 @@ import ./history {
 }
 import ./mail { Letter, LetterId, Tick }
 import ./model { Arrival, Model, Time, Visit, job_begins_once }
-import ./rounds { Coordinator, Poll, Report }
+import ./rounds { Coordinator, Poll, Answer }
 import ./throttle { Limits, StateLimit }
 import ./timeline { Event, Message, Step, state_by_visits }
 import ./worker { Effect, Receipt, Worker, share_out }
 
-pub type Packet = letter(Letter) | receipt(Receipt) | poll(Poll) | report(Report)
+pub type Packet = letter(Letter) | receipt(Receipt) | poll(Poll) | answer(Answer)
 
 // What a delivery did, for whoever is watching.
 pub type News =
@@ -63,7 +63,7 @@ pub type Cluster {
   claim every packet: Packet {
     if @sent.has(packet) { is_truthful(packet, @workers, @coordinator) }
   }
-  claim reports_cover_all(@workers, @coordinator.round, @sent)
+  claim answers_cover_all(@workers, @coordinator.round, @sent)
   // Only running an event could take a worker past a limit on its states.
   claim every method except [run_next] {
     every limit: StateLimit {
@@ -176,7 +176,7 @@ pub fn Cluster.poll(edit self) -> List<Packet> {
   // If the round is the same, no new receipt has been sent.
   proof pins_hold(@workers, @workers, round_before, sent_before, @sent)
 
-  // If it's a new one, nobody has reported in it yet.
+  // If it's a new one, nobody has answered in it yet.
   prove @coordinator.round == round_before
     or every worker in @workers { worker.round < @coordinator.round }
   packets
@@ -193,7 +193,7 @@ pub fn Cluster.deliver(edit self, packet: Packet) -> Delivery {
     :letter(letter) => @deliver_letter(letter)
     :receipt(receipt) => @deliver_receipt(receipt)
     :poll(poll) => @deliver_poll(poll)
-    :report(report) => @deliver_report(report)
+    :answer(answer) => @deliver_answer(answer)
   }
 }
 
@@ -213,7 +213,7 @@ fn Cluster.deliver_letter(edit self, letter: Letter) -> Delivery {
   spec round = @coordinator.round
   proof pins_hold(before, @workers, round, sent_before, @sent)
 
-  // If the receiver has already reported, the sender's report covers this letter.
+  // If the receiver has already answered, the sender's answer covers this letter.
   prove if not is_delivered(letter.id, before) and receipt.round == round {
     is_pinned(letter.id, @workers, round, @sent)
   }
@@ -236,7 +236,7 @@ fn Cluster.deliver_receipt(edit self, receipt: Receipt) -> Delivery {
   @workers[receipt.letter.from].receive_receipt(receipt)
   proof agree_after_receipt(before, @workers, receipt.letter)
 
-  // If the letter was pinned, its sender has now reported, and counted it.
+  // If the letter was pinned, its sender has now answered, and counted it.
   prove if is_pinned(receipt.letter, before, round, @sent) { receipt.round == round }
 
   // So the round can settle nothing that it couldn't before.
@@ -252,18 +252,18 @@ fn Cluster.deliver_poll(edit self, poll: Poll) -> Delivery {
   claim @has_just_released(old self, result.news.released_steps())
 
   spec before = @workers
-  (report, steps) = @workers[poll.to].receive_poll(poll)
+  (answer, steps) = @workers[poll.to].receive_poll(poll)
   proof agree_after_work(before, @workers, poll.to)
-  proof report_covers(before, @workers, poll.to, @coordinator.round, @sent, report)
-  @sent = proof_only(@sent.with_key(:report(report)))
+  proof answer_covers(before, @workers, poll.to, @coordinator.round, @sent, answer)
+  @sent = proof_only(@sent.with_key(:answer(answer)))
   proof releases_are_new(old self, self, poll.to, steps)
-  Delivery { reply: :report(report), news: :released(poll.to, @workers[poll.to].settled, steps) }
+  Delivery { reply: :answer(answer), news: :released(poll.to, @workers[poll.to].settled, steps) }
 }
 
-fn Cluster.deliver_report(edit self, report: Report) -> Delivery {
-  proved require @sent.has(:report(report))
+fn Cluster.deliver_answer(edit self, answer: Answer) -> Delivery {
+  proved require @sent.has(:answer(answer))
 
-  if not @coordinator.receive_report(report) { return Delivery { reply: none, news: :nothing } }
+  if not @coordinator.receive_answer(answer) { return Delivery { reply: none, news: :nothing } }
   Delivery { reply: none, news: :round_over(@coordinator.round, @coordinator.settled) }
 }
 

@@ -60,7 +60,7 @@ fn involves(packet: Packet, worker: Size) -> Bool {
     :letter(letter) => worker == letter.id.from or worker == letter.id.to
     :receipt(receipt) => worker == receipt.letter.from or worker == receipt.letter.to
     :poll(poll) => worker == poll.to
-    :report(report) => worker == report.from
+    :answer(answer) => worker == answer.from
   }
 }
 

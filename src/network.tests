@@ -1,6 +1,6 @@
 import ./mail { Letter, LetterId }
 import ./model { Arrival }
-import ./rounds { Poll, Report }
+import ./rounds { Poll, Answer }
 import ./timeline { Event, Message }
 import ./worker { Receipt }
 
@@ -59,7 +59,7 @@ fn every_packet() -> List<(Packet, List<Size>)> {
   var packets = List<(Packet, List<Size>)>()
   for from in 0..3 {
     packets.push((:poll(Poll { to: from, round: 1, settled: 0 }), [from]))
-    packets.push((:report(Report { from, round: 1, earliest: 0 }), [from]))
+    packets.push((:answer(Answer { from, round: 1, earliest: 0 }), [from]))
     for to in 0..3 {
       if to == from { continue }
       id = LetterId { from, to, number: 0 }

@@ -7,13 +7,13 @@ import ./timeline { end_of_time }
 
 // A poll also announces the result of the round before.
 pub data Poll { to: Size, round: Size, settled: Time }
-pub data Report { from: Size, round: Size, earliest: Time }
+pub data Answer { from: Size, round: Size, earliest: Time }
 
-// It begins as if a round 0 had ended, in which every worker reported time 0.
+// It begins as if a round 0 had ended, in which every worker answered time 0.
 pub type Coordinator {
   pub readonly round: Size = 0,
   pub readonly settled: Time = 0,
-  pub readonly earliest: Time = 0,  // The least of this round's reports so far.
+  pub readonly earliest: Time = 0,  // The least of this round's answers so far.
   pub readonly has_answered: List<Bool>,
 }
 
@@ -50,11 +50,11 @@ pub fn Coordinator.poll(edit self) -> List<Poll> {
   polls
 }
 
-// Returns true if this report ends the round.
-pub fn Coordinator.receive_report(edit self, report: Report) -> Bool {
-  if report.round != @round or @has_answered[report.from] { return false }
-  @has_answered[report.from] = true
-  @earliest = min(@earliest, report.earliest)
+// Returns true if this answer ends the round.
+pub fn Coordinator.receive_answer(edit self, answer: Answer) -> Bool {
+  if answer.round != @round or @has_answered[answer.from] { return false }
+  @has_answered[answer.from] = true
+  @earliest = min(@earliest, answer.earliest)
   if not @is_round_over() { return false }
   @settled = @earliest
   true

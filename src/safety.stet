@@ -8,9 +8,9 @@ spec fn are_in_step(workers: [Worker], coordinator: Coordinator) -> Bool {
     and every id, worker in workers {
       worker.id == id
         and worker.round <= coordinator.round
-        and (worker.round < coordinator.round or worker.reported >= coordinator.settled)
+        and (worker.round < coordinator.round or worker.answered >= coordinator.settled)
         and (not coordinator.has_answered[id]
-          or (worker.round == coordinator.round and coordinator.earliest <= worker.reported))
+          or (worker.round == coordinator.round and coordinator.earliest <= worker.answered))
     }
 }
 
@@ -22,10 +22,10 @@ spec fn is_truthful(packet: Packet, workers: [Worker], coordinator: Coordinator)
     :receipt(receipt) =>
       is_delivered(receipt.letter, workers) and receipt.round <= coordinator.round
     :poll(poll) => poll.round <= coordinator.round and poll.settled <= coordinator.settled
-    :report(report) => report.from < workers.size
-      and report.round <= workers[report.from].round
-      and (report.round < workers[report.from].round
-        or report.earliest == workers[report.from].reported)
+    :answer(answer) => answer.from < workers.size
+      and answer.round <= workers[answer.from].round
+      and (answer.round < workers[answer.from].round
+        or answer.earliest == workers[answer.from].answered)
   }
 }
 
@@ -33,7 +33,7 @@ spec fn is_delivered(id: LetterId, workers: [Worker]) -> Bool {
   id.to < workers.size and workers[id.to].inbox.has(id.from, id.number)
 }
 
-// The sender can't stop counting this letter before it reports in this round, because every receipt
+// The sender can't stop counting this letter before it answers in this round, because every receipt
 // for it, now or later, is from this round.
 spec fn is_pinned(id: LetterId, workers: [Worker], round: Int, sent: SpecSet<Packet>) -> Bool {
   id.to < workers.size and workers[id.to].round == round and every earlier: Size {
@@ -43,7 +43,7 @@ spec fn is_pinned(id: LetterId, workers: [Worker], round: Int, sent: SpecSet<Pac
   }
 }
 
-// Nothing yet forces this worker's report in this round to be earlier than this time.
+// Nothing yet forces this worker's answer in this round to be earlier than this time.
 spec fn allows(
   worker: Worker,
   time: Int,
@@ -51,7 +51,7 @@ spec fn allows(
   round: Int,
   sent: SpecSet<Packet>,
 ) -> Bool {
-  if worker.round == round { return worker.reported >= time }
+  if worker.round == round { return worker.answered >= time }
   every id, message in worker.outbox.unconfirmed {
     if is_pinned(id, workers, round, sent) { message.event.time() >= time }
   }
@@ -61,9 +61,9 @@ spec fn may_settle(time: Int, workers: [Worker], round: Int, sent: SpecSet<Packe
   every worker in workers { allows(worker, time, workers, round, sent) }
 }
 
-// A worker that has reported carries on, and may be rolled back. But it never has anything open
+// A worker that has answered carries on, and may be rolled back. But it never has anything open
 // from before a time that this round could still settle.
-spec fn reports_cover_all(workers: [Worker], round: Int, sent: SpecSet<Packet>) -> Bool {
+spec fn answers_cover_all(workers: [Worker], round: Int, sent: SpecSet<Packet>) -> Bool {
   every time: Time {
     if may_settle(time, workers, round, sent) {
       every worker in workers {
@@ -73,7 +73,7 @@ spec fn reports_cover_all(workers: [Worker], round: Int, sent: SpecSet<Packet>) 
   }
 }
 
-// A step in which nobody reports and no letter is confirmed can't let a round settle a later time.
+// A step in which nobody answers and no letter is confirmed can't let a round settle a later time.
 proof fn pins_hold(
   before: [Worker],
   after: [Worker],
@@ -84,7 +84,7 @@ proof fn pins_hold(
   require after.size == before.size
   require every id, worker in after {
     worker.round == before[id].round
-      and worker.reported == before[id].reported
+      and worker.answered == before[id].answered
       and worker.outbox.holds_all_of(before[id].outbox)
   }
 
@@ -103,29 +103,29 @@ proof fn pins_hold(
   }
 }
 
-// A worker that reports counts all that it has open, so the round can settle nothing new.
-proof fn report_covers(
+// A worker that answers counts all that it has open, so the round can settle nothing new.
+proof fn answer_covers(
   before: [Worker],
   after: [Worker],
   id: Int,
   round: Int,
   sent_before: SpecSet<Packet>,
-  report: Report,
+  answer: Answer,
 ) {
-  require differ_only_at(before, after, id), reports_cover_all(before, round, sent_before)
+  require differ_only_at(before, after, id), answers_cover_all(before, round, sent_before)
   require before[id].round <= after[id].round <= round
   require identical(after[id].outbox, before[id].outbox),
     after[id].timeline.next_time() == before[id].timeline.next_time()
   require if after[id].round == before[id].round {
-    after[id].reported == before[id].reported
+    after[id].answered == before[id].answered
   } else {
     every time: Time {
-      after[id].is_clear_before(time) == (time <= after[id].reported)
+      after[id].is_clear_before(time) == (time <= after[id].answered)
     }
   }
 
-  spec sent_after = sent_before.with_key(:report(report))
-  claim reports_cover_all(after, round, sent_after)
+  spec sent_after = sent_before.with_key(:answer(answer))
+  claim answers_cover_all(after, round, sent_after)
 
   prove every letter: LetterId {
     if is_pinned(letter, before, round, sent_before) { is_pinned(letter, after, round, sent_after) }

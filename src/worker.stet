@@ -4,7 +4,7 @@ part worker_terms
 
 import ./mail { Inbox, Letter, LetterId, Outbox, Tick }
 import ./model { Arrival, Model, Time }
-import ./rounds { Poll, Report }
+import ./rounds { Poll, Answer }
 import ./throttle { Limits, StateLimit, Throttle }
 import ./timeline { Message, Step, Timeline, end_of_time, have_own_effects, is_caused_by }
 
@@ -24,7 +24,7 @@ fn Layout.owner(self, station: Size) -> Size {
   station * @workers / @stations
 }
 
-// Confirms that a letter has been delivered, and says which round its receiver last reported in.
+// Confirms that a letter has been delivered, and says which round its receiver last answered in.
 pub data Receipt { letter: LetterId, round: Size }
 
 // What a letter did to the worker that got it.
@@ -41,8 +41,8 @@ pub type Worker {
   pub readonly outbox: Outbox,
   pub readonly inbox: Inbox,
   pub readonly throttle: Throttle,
-  pub readonly round: Size = 0,     // The last round that it has reported in.
-  pub readonly reported: Time = 0,  // What it reported then.
+  pub readonly round: Size = 0,     // The last round that it has answered in.
+  pub readonly answered: Time = 0,  // What it answered then.
   pub readonly settled: Time = 0,   // The latest settled time that it has heard of.
 }
   claim @outbox.from == @id and @timeline.origin == @id and @id < @layout.workers
@@ -101,7 +101,7 @@ pub fn share_out(model: Model, count: Size, limits: Limits = Limits {}) -> List<
   }
 
   claim every id, worker in result {
-    worker.id == id and worker.round == 0 and worker.reported == 0 and worker.settled == 0
+    worker.id == id and worker.round == 0 and worker.answered == 0 and worker.settled == 0
   }
 
   layout = Layout { stations: model.stations.size, workers: count }
@@ -306,18 +306,18 @@ fn Worker.cancel_effects_of(edit self, undone: [Step]) -> Size {
 }
 
 // A letter in transit is counted by its sender. If it reached its receiver after that one had
-// reported, the receiver's report may have missed it. So the sender makes its own report for that
+// answered, the receiver's answer may have missed it. So the sender works out its answer for that
 // round first, and only then stops counting the letter.
 pub fn Worker.receive_receipt(edit self, receipt: Receipt) {
   claim @has_given_up(old self, receipt.letter)
 
-  @report_in(receipt.round)
+  @answer_in(receipt.round)
   @outbox.confirm(receipt.letter)
 }
 
 // Returns the answer, and the steps that the poll's news has settled, whose states are now
 // released.
-pub fn Worker.receive_poll(edit self, poll: Poll) -> (Report, List<Step>) {
+pub fn Worker.receive_poll(edit self, poll: Poll) -> (Answer, List<Step>) {
   proved require @is_clear_before(max(@settled, poll.settled))
 
   // It releases all the states from before the settled time, and no others.
@@ -327,21 +327,21 @@ pub fn Worker.receive_poll(edit self, poll: Poll) -> (Report, List<Step>) {
   claim every step in @timeline.done.items() { step.event.time() >= @settled }
   claim @timeline.has_just_released(old @timeline, result.1) and @has_heard_nothing(old self)
 
-  @report_in(poll.round)
+  @answer_in(poll.round)
   @settled = max(@settled, poll.settled)  // An old poll may come after a newer one.
   released = @timeline.release_before(@settled)
   @throttle.record_release(released.size, held: @timeline.done.size)
-  (Report { from: @id, round: @round, earliest: @reported }, released)
+  (Answer { from: @id, round: @round, earliest: @answered }, released)
 }
 
-// A worker works out its report once for each round, and repeats it however often it's asked.
-fn Worker.report_in(edit self, round: Size) {
-  // A report is the earliest time that's open here: no later, and no earlier.
+// A worker works out its answer once for each round, and repeats it however often it's asked.
+fn Worker.answer_in(edit self, round: Size) {
+  // An answer is the earliest time that's open here: no later, and no earlier.
   claim if round > old @round {
-    every time: Time { @is_clear_before(time) == (time <= @reported) }
+    every time: Time { @is_clear_before(time) == (time <= @answered) }
   }
 
   if round <= @round { return }
   @round = round
-  @reported = min(@timeline.next_time(), @outbox.earliest_time())
+  @answered = min(@timeline.next_time(), @outbox.earliest_time())
 }

@@ -71,7 +71,7 @@ fn Worker.answer(edit self, round: Size) -> Time {
   @receive_poll(Poll { to: @id, round, settled: 0 }).0.earliest
 }
 
-test "a report counts events that haven't run, and letters in transit" {
+test "an answer counts events that haven't run, and letters in transit" {
   var workers = share_out(junction(), 4)
   expect workers[0].answer(round: 1) == 0
   letter = workers[0].run_all()[0]
@@ -83,7 +83,7 @@ test "a report counts events that haven't run, and letters in transit" {
   expect workers[2].answer(round: 3) == 5
 }
 
-test "a letter that's delivered between two workers' reports is still counted" {
+test "a letter that's delivered between two workers' answers is still counted" {
   var workers = share_out(junction(), 4)
   letter = workers[0].run_all()[0]
   expect workers[2].answer(round: 1) == end_of_time

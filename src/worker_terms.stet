@@ -123,7 +123,7 @@ pub spec fn Worker.has_only_sent(self, earlier: Worker) -> Bool {
 
 // Since `earlier`, it has stopped sending this letter, and has sent and received no other.
 pub spec fn Worker.has_given_up(self, earlier: Worker, letter: LetterId) -> Bool {
-  identical(self, Worker { ..earlier, outbox: @outbox, round: @round, reported: @reported })
+  identical(self, Worker { ..earlier, outbox: @outbox, round: @round, answered: @answered })
     and identical(@outbox.posted, earlier.outbox.posted)
     and (every to: Size { @outbox.count_to(to) == earlier.outbox.count_to(to) })
     and every id, message in earlier.outbox.unconfirmed {
