@@ -75,14 +75,14 @@ fn moment(time: Time) -> Text {
   if time == end_of_time { "the end" } else { "time {time}" }
 }
 
-pub fn summary(totals: Totals) -> List<Text> {
+pub fn totals(run: Totals) -> List<Text> {
   claim every line in result { not is_event(line) }
 
-  Totals { events_run, events_undone, traffic, .. } = totals
+  Totals { events_run, events_undone, traffic, .. } = run
   [
-    "total     ticks {totals.ticks}, rounds {totals.rounds}, rollbacks {totals.rollbacks}",
+    "total     ticks {run.ticks}, rounds {run.rounds}, rollbacks {run.rollbacks}",
     "total     events run {events_run}, undone {events_undone}, settled {events_run - events_undone}",
-    "total     states released {totals.states_released}, most held at once {totals.most_states_held}",
+    "total     states released {run.states_released}, most held at once {run.most_states_held}",
     "total     packets sent {traffic.sent}, lost {traffic.lost}, repeated {traffic.repeated}",
   ]
 }
@@ -94,7 +94,7 @@ pub fn slice(model: Model, rows: Slice) -> List<Text> {
 }
 
 // The report's last lines. There's no summary if the span is empty.
-pub fn whole_span(model: Model, measured: Summary?) -> List<Text> {
+pub fn summary(model: Model, measured: Summary?) -> List<Text> {
   claim every line in result { not is_event(line) }
 
   Summary { stations, left, bottleneck } = measured else return ["model     nothing to measure"]

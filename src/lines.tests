@@ -52,7 +52,7 @@ fn lines_with(n: Count) -> List<Text> {
     :round_over(n, n),
     :released(n, n, n),
   ]
-  totals = Totals {
+  run = Totals {
     ticks: n,
     events_run: n,
     events_undone: n,
@@ -74,9 +74,9 @@ fn lines_with(n: Count) -> List<Text> {
   }
 
   happenings.map(what => happening(model, n, what))
-    + summary(totals)
+    + totals(run)
     + slice(model, [Row { station: 0, figures }])
-    + whole_span(model, Summary { stations: [figures], left: n, bottleneck: 0 })
+    + summary(model, Summary { stations: [figures], left: n, bottleneck: 0 })
 }
 
 // A line with a 7 in it shows where the number goes.

@@ -155,7 +155,7 @@ fn simulate_and_print(
 
   finish_report(model, edit report)
   if detail == :everything {
-    for line in lines.summary(run.totals()) { Console.print(line) }
+    for line in lines.totals(run.totals()) { Console.print(line) }
   }
 
   progress.flush()  // Freeing a large run's memory takes a while.
@@ -208,10 +208,10 @@ fn print_slices(model: Model, edit report: Report, up_to: Time) {
 fn print_summary(model: Model, report: Report) {
   proved require is_history(model, report.visits, end_of_time) and report.until == model.until
   proved require report.has_reached(end_of_time)
-  claim before lines.whole_span(_, summary) { report.is_summed_up_by(summary) }
+  claim before lines.summary(_, summary) { report.is_summed_up_by(summary) }
   claim has_printed_no_event()
 
-  for line in lines.whole_span(model, report.summary()) { Console.print(line) }
+  for line in lines.summary(model, report.summary()) { Console.print(line) }
 }
 
 fn main() -> u8 {
