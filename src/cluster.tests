@@ -2,9 +2,8 @@
 import random
 import system { FakeStdout, Stdout }
 import ./mail { LetterId }
-import ./model { Visit }
+import ./model { Visit, end_of_time }
 import ./samples { Sample, plain_history, workshop }
-import ./timeline { end_of_time }
 
 with Stdout = FakeStdout.new()
 

@@ -3,8 +3,7 @@ import ./history {
   are_served_in_turn, comes_next, free_after, has_arrival, is_due, is_history, is_in_order,
   served_by,
 }
-import ./model { Arrival, Model, StationState, Visit }
-import ./timeline { end_of_time }
+import ./model { Arrival, Model, StationState, Visit, end_of_time }
 
 // Every job is in memory from the start.
 pub const max_jobs = 100_000_000

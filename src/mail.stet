@@ -1,8 +1,8 @@
 // Gets each message across a faulty network exactly once, by sending it until it's confirmed and
 // ignoring the repeats. A message isn't held back for an earlier one, so they come in any order.
-import ./model { Time }
+import ./model { Time, end_of_time }
 import ./progress { Progress }
-import ./timeline { Message, end_of_time }
+import ./timeline { Message }
 
 // The network's time, which has nothing to do with the model's.
 pub type Tick = Int where it >= 0

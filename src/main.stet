@@ -4,8 +4,7 @@ import system
 import ./history { comes_next, is_history, last_time }
 import ./in_order
 import ./lines
-import ./model { Model, Time, Visit }
-import ./timeline { end_of_time }
+import ./model { Model, Time, Visit, end_of_time }
 import ./network { Faults, Loss, Percent, Ticks }
 import ./progress
 import ./report { Report, SliceLength, Warmup }

@@ -8,9 +8,12 @@ pub type Time = Int where it >= 0
 
 // With numbers this small, no run has enough jobs for a queue to overflow a Time.
 const max_service = 1_000_000_000
-const max_until = 1_000_000_000_000_000_000
+pub const max_time = 1_000_000_000_000_000_000  // The limit on `until`, a warm-up and a slice.
 
-type Until = Int where 0 <= it <= max_until
+// Later than any event, since those all come before their model's `until`.
+pub const end_of_time: Time = Int.max_value()
+
+type Until = Int where 0 <= it <= max_time
 type JobCount = Int where it >= 0  // Each kind of run has its own limit, on all stations together.
 type ServiceTime = Int where 1 <= it <= max_service
 

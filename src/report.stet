@@ -5,11 +5,8 @@ part report_terms
 import ./figures { Figures }
 import ./history { covers_history, free_after }
 import ./meter { Meter, last_leaving }
-import ./model { Model, Time, Visit }
+import ./model { Model, Time, Visit, end_of_time, max_time }
 import ./progress { Progress }
-import ./timeline { end_of_time }
-
-const max_time = 1_000_000_000_000_000_000
 
 pub type Warmup = Int where 0 <= it <= max_time
 pub type SliceLength = Int where 1 <= it <= max_time

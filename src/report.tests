@@ -1,6 +1,5 @@
 import ./plain_report { plain_slices, plain_summary, visits_at }
 import ./samples { Sample, plain_history }
-import ./timeline { end_of_time }
 
 fn report_on(model: Model, warmup: Warmup, length: SliceLength?) -> (List<Slice>, Summary?) {
   var report = Report.new(model, warmup, length), slices = List<Slice>()

@@ -2,8 +2,7 @@
 // earliest time that's still open there, and the least of the answers is the new settled time.
 // Nobody stops for a round, so the answers come from different moments. `Worker.receive_receipt`
 // says why no message can slip between them.
-import ./model { Time }
-import ./timeline { end_of_time }
+import ./model { Time, end_of_time }
 
 // A poll also announces the result of the round before.
 pub data Poll { to: Size, round: Size, settled: Time }

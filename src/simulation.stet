@@ -4,11 +4,11 @@ import ./cluster { Cluster, News, Packet, released_are_history }
 import ./history { comes_next, each_comes_next, is_history }
 import ./mail { Tick }
 import ./merge { Merge }
-import ./model { Model, Time, Visit }
+import ./model { Model, Time, Visit, end_of_time }
 import ./network { Faults, Network, Ticks, Traffic }
 import ./progress { Progress }
 import ./throttle { Limits }
-import ./timeline { Message, end_of_time }
+import ./timeline { Message }
 
 // Every job is in memory from the start, with a saved state.
 pub const max_jobs = 10_000_000

@@ -4,11 +4,8 @@ part timeline_terms
 
 import sorted { SortedMap }
 import ./history
-import ./model { Arrival, Model, StationState, Time, Visit }
+import ./model { Arrival, Model, StationState, Time, Visit, end_of_time }
 import ./progress { Progress }
-
-// Later than any event, since those all come before their model's `until`.
-pub const end_of_time: Time = Int.max_value()
 
 // After a rollback, a worker may send the very same arrival again while the first one and its
 // cancellation are still on their way. The worker's number and a serial tell the two apart.

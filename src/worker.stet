@@ -3,10 +3,10 @@
 part worker_terms
 
 import ./mail { Inbox, Letter, LetterId, Outbox, Tick }
-import ./model { Arrival, Model, Time }
+import ./model { Arrival, Model, Time, end_of_time }
 import ./rounds { Poll, Answer }
 import ./throttle { Limits, StateLimit, Throttle }
-import ./timeline { Message, Step, Timeline, end_of_time, have_own_effects, is_caused_by }
+import ./timeline { Message, Step, Timeline, have_own_effects, is_caused_by }
 
 // Each worker has a run of neighboring stations. If there are too few, some workers have none.
 pub data Layout { stations: Size, workers: Size }

@@ -1,5 +1,5 @@
 import ./samples
-import ./timeline { Event, Kind, end_of_time }
+import ./timeline { Event, Kind }
 
 // A worker for each station. The slow job reaches `merge` at 5 and the quick one at 1, and `merge`
 // passes them on to `end`.
