@@ -5,10 +5,11 @@ part safety, delivery, settled
 import ./history {
   has_arrival, is_due, is_history, is_in_order, is_served_after, same_visits_leave_same_state,
 }
-import ./mail { Letter, LetterId, Tick }
+import ./mail { Letter, LetterId }
 import ./model { Arrival, Model, Time, Visit, job_begins_once }
 import ./rounds { Coordinator, Poll, Answer }
 import ./throttle { Limits, StateLimit }
+import ./ticks { Tick, TickCount }
 import ./timeline { Event, Message, Step, state_by_visits }
 import ./worker { Effect, Receipt, Worker, share_out }
 
@@ -155,7 +156,7 @@ pub fn Cluster.run_next(edit self, worker: Size, model: Model) -> Bool {
   has_run
 }
 
-pub fn Cluster.due_letters(edit self, worker: Size, now: Tick, timeout: Tick) -> List<Packet> {
+pub fn Cluster.due_letters(edit self, worker: Size, now: Tick, timeout: TickCount) -> List<Packet> {
   claim @has_sent(result) and @sent.has_all(old @sent)
 
   spec (before, sent_before) = (@workers, @sent)

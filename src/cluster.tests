@@ -48,7 +48,7 @@ fn Trial.deliver(edit self, packet: Packet) {
 }
 
 // This network carries one packet at a time, so a round trip takes longer the more are in flight.
-fn Trial.timeout(self) -> Tick { 60 + @in_flight.size }
+fn Trial.timeout(self) -> TickCount { 60 + @in_flight.size }
 
 fn Trial.take_step(edit self, edit dice: random.Rng) {
   worker = dice.below(@cluster.workers.size)

@@ -1,9 +1,9 @@
 // The lines that the command prints. Each begins with a word that says what kind it is.
-import ./mail { Tick }
 import ./figures { Figures }
 import ./model { Model, Time, Visit, end_of_time }
 import ./report { Slice, Summary }
 import ./simulation { Happening, Totals }
+import ./ticks { Tick }
 import ./timeline { Message }
 
 pub spec fn shows(line: [u8], model: Model, visit: Visit) -> Bool {

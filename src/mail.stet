@@ -2,10 +2,8 @@
 // ignoring the repeats. A message isn't held back for an earlier one, so they come in any order.
 import ./model { Time, end_of_time }
 import ./progress { Progress }
+import ./ticks { Tick, TickCount }
 import ./timeline { Message }
-
-// The network's time, which has nothing to do with the model's.
-pub type Tick = Int where it >= 0
 
 // The letters from one worker to another are numbered from 0.
 pub data LetterId { from: Size, to: Size, number: Size }
@@ -26,7 +24,7 @@ type Silence { since: Tick, probes: Set<LetterId> = Set(), put_aside: List<Lette
   claim every probe in @probes { not @put_aside.has(probe) }
 
 // Returns false if this retry is to be sent now.
-fn Silence.puts_aside(edit self, id: LetterId, now: Tick, timeout: Tick) -> Bool {
+fn Silence.puts_aside(edit self, id: LetterId, now: Tick, timeout: TickCount) -> Bool {
   claim @put_aside == if result { old @put_aside + [id] } else { old @put_aside }
   claim every probe in @probes { probe == id or (old @probes).has(probe) }
 
@@ -146,7 +144,7 @@ pub fn Outbox.confirm(edit self, id: LetterId) {
 
 // The letters to send now: new ones, and those that have waited `timeout` to be confirmed, unless
 // they're put aside.
-pub fn Outbox.due_letters(edit self, now: Tick, timeout: Tick) -> List<Letter> {
+pub fn Outbox.due_letters(edit self, now: Tick, timeout: TickCount) -> List<Letter> {
   claim every letter in result { @holds(letter) }
   claim identical(self, Outbox {
     ..old self,

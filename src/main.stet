@@ -5,11 +5,12 @@ import ./history { comes_next, is_history, last_time }
 import ./in_order
 import ./lines
 import ./model { Model, Time, Visit, end_of_time }
-import ./network { Faults, Loss, Percent, Ticks }
+import ./network { Faults, Loss, Percent }
 import ./progress
 import ./report { Report, SliceLength, Warmup }
 import ./simulation { Setup, Simulation, Speed, WorkerCount, event_comes_next, events_in }
 import ./throttle { Limits, StateLimit }
+import ./ticks { TickSetting }
 
 // Runs a queueing model on optimistic workers, over a faulty simulated network. Prints the settled
 // history, the rollbacks, the rounds and the saved states that are released.
@@ -19,11 +20,11 @@ data Options {
   speed: Speed = 4,          // the most events that a worker runs in a tick
   window: Time?,             // run no event that's further than this past the settled time
   max_states: StateLimit?,   // stop a worker running ahead while it holds this many saved states
-  period: Ticks = 10,        // ticks between the coordinator's polls
+  period: TickSetting = 10,  // ticks between the coordinator's polls
   loss: Loss = 10,           // percent of packets that are lost
   repeats: Percent = 5,      // percent of packets that come twice
-  delay: Ticks = 5,          // the most ticks that a packet takes
-  outage: Ticks?,            // now and then, cut a worker off for this many ticks
+  delay: TickSetting = 5,    // the most ticks that a packet takes
+  outage: TickSetting?,      // now and then, cut a worker off for this many ticks
   seed: Int = 1,             // decides the faults and the workers' pace, but not the history
   history: Bool,             // print only the settled history
   in_order: Bool,            // print the history from one worker, with no network

@@ -1,17 +1,16 @@
 // A simulated network, which loses, repeats, delays and reorders packets but never changes one.
 import random
 import ./cluster { Packet }
-import ./mail { Tick }
+import ./ticks { Tick, TickCount, TickSetting }
 
 pub type Percent = Int where 0 <= it <= 100
 pub type Loss = Int where 0 <= it <= 99  // If everything were lost, no run could end.
-pub type Ticks = Int where 1 <= it <= 1_000_000
 
 pub data Faults {
   loss: Loss,
   repeats: Percent,
-  delay: Ticks,    // A packet takes from 1 to this many ticks.
-  outage: Ticks?,  // How long a worker is cut off for, each time that one is.
+  delay: TickSetting,    // A packet takes from 1 to this many ticks.
+  outage: TickSetting?,  // How long a worker is cut off for, each time that one is.
 }
 
 pub data Traffic { sent: Size = 0, lost: Size = 0, repeated: Size = 0 }
@@ -40,11 +39,11 @@ pub fn Network.new(faults: Faults, workers: Size, dice: random.Rng) -> Network {
 }
 
 // The longest that a packet and its reply can take, if neither is lost.
-pub fn Network.round_trip(self) -> Tick { 2 * @faults.delay }
+pub fn Network.round_trip(self) -> TickCount { 2 * @faults.delay }
 
 // Each stretch of time has an outage by the toss of a coin. Outages that came regularly could fall
 // in step with a node's retries, and swallow them all.
-pub fn Network.tick(edit self, count: Ticks = 1) {
+pub fn Network.tick(edit self, count: TickCount = 1) {
   @now += count
   if @faults.outage is some(length) and @now % length < count {
     @cut_off = if @happens(50) { @dice.below(@workers) } else { none }

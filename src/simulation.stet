@@ -2,12 +2,12 @@
 import random
 import ./cluster { Cluster, News, Packet, released_are_history }
 import ./history { comes_next, each_comes_next, is_history }
-import ./mail { Tick }
 import ./merge { Merge }
 import ./model { Model, Time, Visit, end_of_time }
-import ./network { Faults, Network, Ticks, Traffic }
+import ./network { Faults, Network, Traffic }
 import ./progress { Progress }
 import ./throttle { Limits }
+import ./ticks { Tick, TickCount, TickSetting }
 import ./timeline { Message }
 
 // Every job is in memory from the start, with a saved state.
@@ -20,7 +20,7 @@ pub data Setup {
   workers: WorkerCount,
   speed: Speed,  // In each tick, a worker runs from none to this many events.
   limits: Limits = Limits {},
-  period: Ticks,  // How often the coordinator polls.
+  period: TickSetting,  // How often the coordinator polls.
   faults: Faults,
   seed: Int,
 }
@@ -33,7 +33,7 @@ pub type Happening =
   | released(worker: Size, before: Time, states: Size)
 
 pub data Totals {
-  ticks: Tick = 0,
+  ticks: TickCount = 0,
   events_run: Size = 0,
   events_undone: Size = 0,
   rollbacks: Size = 0,

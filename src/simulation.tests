@@ -61,7 +61,7 @@ data SmallSetup {
 fn SmallSetup.setup(self) -> Setup {
   SmallSetup { workers, speed, window, max_states, period, loss, repeats, delay, outage, seed } =
     self
-  faults = Faults { loss, repeats, delay, outage: outage.map(length => Ticks(length)) }
+  faults = Faults { loss, repeats, delay, outage: outage.map(length => TickSetting(length)) }
   limits = Limits {
     window: window.map(limit => Time(limit)),
     max_states: max_states.map(most => StateLimit(most)),

@@ -2,10 +2,11 @@
 // anyone, and knows of the others only through packets.
 part worker_terms
 
-import ./mail { Inbox, Letter, LetterId, Outbox, Tick }
+import ./mail { Inbox, Letter, LetterId, Outbox }
 import ./model { Arrival, Model, Time, end_of_time }
 import ./rounds { Poll, Answer }
 import ./throttle { Limits, StateLimit, Throttle }
+import ./ticks { Tick, TickCount }
 import ./timeline { Message, Step, Timeline, have_own_effects, is_caused_by }
 
 // Each worker has a run of neighboring stations. If there are too few, some workers have none.
@@ -212,7 +213,7 @@ fn Worker.send(edit self, message: Message) -> Bool {
   false
 }
 
-pub fn Worker.due_letters(edit self, now: Tick, timeout: Tick) -> List<Letter> {
+pub fn Worker.due_letters(edit self, now: Tick, timeout: TickCount) -> List<Letter> {
   claim every letter in result { @outbox.holds(letter) and letter.id.from == @id }
   claim identical(self, Worker { ..old self, outbox: @outbox })
   claim identical(@outbox.unconfirmed, old @outbox.unconfirmed) and @has_heard_nothing(old self)
