@@ -2,7 +2,7 @@
 import ./figures { Figures }
 import ./model { Model, Time, Visit, end_of_time }
 import ./report { Slice, Summary }
-import ./simulation { Happening, Totals }
+import ./simulation { Counts, Happening, Totals }
 import ./ticks { Tick }
 import ./timeline { Message }
 
@@ -78,11 +78,13 @@ fn moment(time: Time) -> Text {
 pub fn totals(run: Totals) -> List<Text> {
   claim every line in result { not is_event(line) }
 
-  Totals { events_run, events_undone, traffic, .. } = run
+  Totals { ticks, counts, traffic } = run
+  Counts { events_run, events_undone, rollbacks, rounds, states_released, most_states_held } =
+    counts
   [
-    "total     ticks {run.ticks}, rounds {run.rounds}, rollbacks {run.rollbacks}",
+    "total     ticks {ticks}, rounds {rounds}, rollbacks {rollbacks}",
     "total     events run {events_run}, undone {events_undone}, settled {events_run - events_undone}",
-    "total     states released {run.states_released}, most held at once {run.most_states_held}",
+    "total     states released {states_released}, most held at once {most_states_held}",
     "total     packets sent {traffic.sent}, lost {traffic.lost}, repeated {traffic.repeated}",
   ]
 }

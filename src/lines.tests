@@ -52,15 +52,13 @@ fn lines_with(n: Count) -> List<Text> {
     :round_over(n, n),
     :released(n, n, n),
   ]
-  run = Totals {
-    ticks: n,
+  counts = Counts {
     events_run: n,
     events_undone: n,
     rollbacks: n,
     rounds: n,
     states_released: n,
     most_states_held: n,
-    traffic: Traffic { sent: n, lost: n, repeated: n },
   }
 
   figures = Figures {
@@ -74,7 +72,7 @@ fn lines_with(n: Count) -> List<Text> {
   }
 
   happenings.map(what => happening(model, n, what))
-    + totals(run)
+    + totals(Totals { ticks: n, counts, traffic: Traffic { sent: n, lost: n, repeated: n } })
     + slice(model, [Row { station: 0, figures }])
     + summary(model, Summary { stations: [figures], left: n, bottleneck: 0 })
 }

@@ -41,13 +41,23 @@ pub fn Network.new(faults: Faults, workers: Size, dice: random.Rng) -> Network {
 // The longest that a packet and its reply can take, if neither is lost.
 pub fn Network.round_trip(self) -> TickCount { 2 * @faults.delay }
 
-// Each stretch of time has an outage by the toss of a coin. Outages that came regularly could fall
-// in step with a node's retries, and swallow them all.
-pub fn Network.tick(edit self, count: TickCount = 1) {
-  @now += count
-  if @faults.outage is some(length) and @now % length < count {
+// Time is cut into stretches as long as an outage, and a coin is tossed for an outage as each new
+// one is entered. Outages that came regularly could fall in step with a node's retries, and swallow
+// them all. A jump across several stretches tosses only for the one that it ends in, since no
+// packet is sent in the others.
+pub fn Network.advance(edit self, ticks: TickCount = 1) {
+  @now += ticks
+  if @faults.outage is some(length) and has_entered_stretch(@now, ticks, length) {
     @cut_off = if @happens(50) { @dice.below(@workers) } else { none }
   }
+}
+
+// Whether the last so many `ticks` have brought `now` into a new stretch.
+fn has_entered_stretch(now: Tick, ticks: TickCount, length: TickSetting) -> Bool {
+  claim if ticks <= now { result == (now / length > (now - ticks) / length) }
+
+  ticks_into_stretch = now % length
+  ticks_into_stretch < ticks
 }
 
 pub fn Network.is_empty(self) -> Bool { @flights.is_empty() }

@@ -15,7 +15,7 @@ fn carried(faults: Faults) -> List<Poll> {
       for to in 0..2 { network.send(:poll(Poll { to, round, settled: 0 })) }
     }
 
-    network.tick()
+    network.advance()
     while network.next_landed() is some(:poll(poll)) {
       expect 1 <= network.now - poll.round <= faults.delay
       polls.push(poll)
@@ -53,6 +53,21 @@ test "an outage cuts off one worker for a whole stretch" {
   expect seen.keys().sorted() == [(0, 50), (50, 0), (50, 50)]
 }
 
+test "a jump tosses for an outage once if it ends in a new stretch, however many it crosses" {
+  faults = Faults { ..perfect, outage: 10 }
+  var jumping = Network.new(faults, 3, random.new(1))
+  var walking = Network.new(faults, 3, random.new(1))
+  for jump in 1..100 {
+    stretch = jumping.now / 10
+    jumping.advance(jump)
+    if jumping.now / 10 > stretch {
+      for _ in 0..10 { walking.advance() }
+    }
+
+    expect jumping.cut_off == walking.cut_off
+  }
+}
+
 // A packet of each kind among three workers, with the workers at its ends.
 fn every_packet() -> List<(Packet, List<Size>)> {
   event = Event { arrival: Arrival { time: 1, job: 0, station: 0 }, origin: 0, serial: 1 }
@@ -76,7 +91,7 @@ fn every_packet() -> List<(Packet, List<Size>)> {
 // Sends every packet, and returns those that land at the next tick.
 fn Network.pass_every_packet(edit self) -> List<Packet> {
   for (packet, _) in every_packet() { @send(packet) }
-  @tick()
+  @advance()
   var landed = List<Packet>()
   while @next_landed() is some(packet) { landed.push(packet) }
   landed
@@ -118,7 +133,7 @@ test "a packet that's in flight when an outage begins still arrives" {
   var landed = 0
   for (packet, _) in every_packet() { network.send(packet) }
   for _ in 0..50 {
-    network.tick()
+    network.advance()
     while network.next_landed() is not none { landed += 1 }
   }
 

@@ -32,16 +32,17 @@ pub type Happening =
   | round_over(round: Size, settled: Time)
   | released(worker: Size, before: Time, states: Size)
 
-pub data Totals {
-  ticks: TickCount = 0,
+// What the nodes have done. The network counts its own ticks and traffic.
+pub data Counts {
   events_run: Size = 0,
   events_undone: Size = 0,
   rollbacks: Size = 0,
   rounds: Size = 0,
   states_released: Size = 0,
   most_states_held: Size = 0,  // By all the workers together.
-  traffic: Traffic = Traffic {},
 }
+
+pub data Totals { ticks: TickCount, counts: Counts, traffic: Traffic }
 
 pub type Simulation {
   setup: Setup,
@@ -49,7 +50,7 @@ pub type Simulation {
   network: Network,
   dice: random.Rng,
   merge: Merge,
-  counts: Totals = Totals {},
+  counts: Counts = Counts {},
 }
   claim @network.carries_only(@cluster.sent)
   claim every method { identical(@cluster.model, old @cluster.model) }
@@ -98,15 +99,16 @@ pub fn Simulation.is_over(self) -> Bool {
 pub fn Simulation.now(self) -> Tick { @network.now }
 
 pub fn Simulation.totals(self) -> Totals {
-  Totals { ..@counts, ticks: @network.now, traffic: @network.traffic }
+  Totals { ticks: @network.now, counts: @counts, traffic: @network.traffic }
 }
 
+// Runs the next tick that isn't skipped.
 pub fn Simulation.tick(edit self, model: Model) -> List<Happening> {
   proved require @runs(model)
   claim @told() == (old self).told() + events_in(result)
 
   var happenings = List<Happening>()
-  @network.tick(if @is_stalled() { @setup.period - @network.now % @setup.period } else { 1 })
+  @network.advance(@ticks_to_advance())
   while @network.next_landed() is some(packet) {
     Progress.step()
     news = @deliver(packet)
@@ -125,7 +127,7 @@ pub fn Simulation.tick(edit self, model: Model) -> List<Happening> {
     @work(worker, model)
   }
 
-  if @network.now % @setup.period == 0 {
+  if @ticks_since_poll() == 0 {
     for packet in @cluster.poll() { @network.send(packet) }
   }
 
@@ -134,9 +136,16 @@ pub fn Simulation.tick(edit self, model: Model) -> List<Happening> {
   happenings
 }
 
-// Whether a worker is wary, and nothing can happen until the next poll. Wary workers need many more
-// rounds, so the ticks between those mustn't cost time. Other runs don't skip any, since each
-// tick's draws are part of what a seed gives.
+// Wary workers need many more rounds, so the ticks between those mustn't cost time, and a stalled
+// run skips straight to its next poll. Other runs don't skip any, since each tick's draws are part
+// of what a seed gives.
+fn Simulation.ticks_to_advance(self) -> TickCount {
+  if @is_stalled() { @setup.period - @ticks_since_poll() } else { 1 }
+}
+
+fn Simulation.ticks_since_poll(self) -> TickCount { @network.now % @setup.period }
+
+// Whether a worker is wary, and nothing can happen until the next poll.
 fn Simulation.is_stalled(self) -> Bool {
   @network.is_empty()
     and @cluster.workers.all(worker => worker.is_waiting())

@@ -36,8 +36,8 @@ fn check(model: Model, setup: Setup) -> Totals {
   })
 
   expect history == plain_history(model)
-  expect released == history.size and totals.states_released == released
-  expect totals.events_run - totals.events_undone == history.size
+  expect released == history.size and totals.counts.states_released == released
+  expect totals.counts.events_run - totals.counts.events_undone == history.size
   totals
 }
 
@@ -92,8 +92,8 @@ test "a run ends at the extremes too" {
 }
 
 test "several workers do roll back, and one alone never does" {
-  expect check(workshop(), usual).rollbacks > 0
-  expect check(workshop(), Setup { ..usual, workers: 1 }).rollbacks == 0
+  expect check(workshop(), usual).counts.rollbacks > 0
+  expect check(workshop(), Setup { ..usual, workers: 1 }).counts.rollbacks == 0
 }
 
 test "no speed carries a worker past its limit, which is its own" (small: SmallSetup, most: Small) {
@@ -109,7 +109,7 @@ test "no speed carries a worker past its limit, which is its own" (small: SmallS
     limits: Limits { max_states: most },
   }
 
-  expect check(model, setup).most_states_held == 2 * most
+  expect check(model, setup).counts.most_states_held == 2 * most
 }
 
 test "the seed decides both the faults and the workers' pace" {
@@ -223,7 +223,7 @@ test "a run skips only ticks in which nothing could happen, and no poll" (small:
     expect simulation.now() <= (before.ticks + 1).round_up(setup.period)
     if simulation.now() > before.ticks + 1 {
       after = simulation.totals()
-      expect happenings.is_empty() and after.events_run == before.events_run
+      expect happenings.is_empty() and after.counts.events_run == before.counts.events_run
       expect after.traffic.sent - before.traffic.sent <= setup.workers  // Just the polls.
     }
   }
@@ -250,6 +250,6 @@ test "outages cost only a few packets for each job and each tick" (
   }
 
   totals = run(model, setup, _ => {})
-  expect totals.events_run - totals.events_undone == 6000
+  expect totals.counts.events_run - totals.counts.events_undone == 6000
   expect totals.traffic.sent <= 10 * 3000 + 8 * totals.ticks
 }
