@@ -61,6 +61,11 @@ pub fn workshop() -> Model { parse(workshop_source) }
 
 pub const workshop_source: [u8] = embed "../examples/workshop.json"
 
+pub const press = `
+  {"until": 5, "stations": [
+    {"name": "press", "jobs": 1, "service": {"min": 1, "max": 1}, "next": ["press"]}]}
+  `
+
 // This repeats `Model.draw` on purpose, so that a slip there doesn't change both sides of a test.
 fn plain_draw(model: Model, position: Size, served: Size) -> (Int, Size?) {
   station = model.stations[position]
