@@ -35,7 +35,9 @@ pub data Options {
 
 pub Options is cli.Cli { model as "MODEL", warmup as "--warmup T" }
 
-pub fn Options.setup(self) -> Setup {
+// A run in order has none.
+pub fn Options.setup(self) -> Setup? {
+  if @in_order { return none }
   faults = Faults { loss: @loss, repeats: @repeats, delay: @delay, outage: @outage }
   Setup {
     workers: @workers,

@@ -27,15 +27,54 @@ pub fn print_run(model: Model, options: Options) -> ProofOnly<List<Visit>> {
   claim is_history(model, result, end_of_time) and has_printed(model, result, options.quiet)
 
   var report = options.new_report(model)
-  if options.in_order { return print_in_order(model, options.detail(), edit report) }
-  print_on_workers(model, options.setup(), options.detail(), edit report)
+  run_and_print(model, options.setup(), options.detail(), edit report)
 }
 
-fn print_in_order(model: Model, detail: Detail, edit report: Report?) -> ProofOnly<List<Visit>> {
-  proved require has_been_given(report, model, []), model.job_count() <= in_order.max_jobs
+type Runner = in_order(in_order.Run) | on_workers(Simulation)
+
+// With no setup, the run is in order.
+fn run_and_print(
+  model: Model,
+  setup: Setup?,
+  detail: Detail,
+  edit report: Report?,
+) -> ProofOnly<List<Visit>> {
+  proved require has_been_given(report, model, [])
+  proved require model.job_count()
+    <= if setup is none { in_order.max_jobs } else { simulation.max_jobs }
   claim is_history(model, result, end_of_time) and has_printed(model, result, detail == :nothing)
 
-  var run = in_order.Run.new(model)
+  var runner: Runner = match setup {
+    none => :in_order(in_order.Run.new(model))
+    some(workers) => :on_workers(Simulation.new(model, workers))
+  }
+
+  visits = match edit runner {
+    :in_order(run) => print_in_order(edit run, model, detail, edit report)
+    :on_workers(run) => print_on_workers(edit run, model, detail, edit report)
+  }
+
+  finish_report(model, edit report)
+  if detail == :everything and runner is :on_workers(run) {
+    for line in lines.totals(run.totals()) { Console.print(line) }
+  }
+
+  // Freeing a large run's memory takes a while, so this has to come before `runner` is dropped.
+  progress.flush()
+  visits
+}
+
+fn print_in_order(
+  edit run: in_order.Run,
+  model: Model,
+  detail: Detail,
+  edit report: Report?,
+) -> ProofOnly<List<Visit>> {
+  proved require identical(run.model, model), run.visits.is_empty()
+  proved require has_been_given(report, model, [])
+  claim is_history(model, result, end_of_time) and has_printed(model, result, detail == :nothing)
+  claim has_been_given(report, model, result)
+
   while run.next() is some(visit) {
     invariant identical(run.model, model) and has_printed(model, run.visits, detail == :nothing)
     invariant has_been_given(report, model, run.visits)
@@ -44,21 +83,20 @@ fn print_in_order(model: Model, detail: Detail, edit report: Report?) -> ProofOn
     if detail != :nothing { Console.print(lines.event(model, visit)) }
   }
 
-  finish_report(model, edit report)
-  progress.flush()  // Freeing a large run's memory takes a while.
   run.visits
 }
 
 fn print_on_workers(
+  edit run: Simulation,
   model: Model,
-  setup: Setup,
   detail: Detail,
   edit report: Report?,
 ) -> ProofOnly<List<Visit>> {
-  proved require has_been_given(report, model, []), model.job_count() <= simulation.max_jobs
+  proved require run.runs(model), run.told().is_empty()
+  proved require has_been_given(report, model, [])
   claim is_history(model, result, end_of_time) and has_printed(model, result, detail == :nothing)
+  claim has_been_given(report, model, result)
 
-  var run = Simulation.new(model, setup)
   while not run.is_over() {
     invariant run.runs(model) and has_printed(model, run.told(), detail == :nothing)
     invariant has_been_given(report, model, run.told())
@@ -80,11 +118,5 @@ fn print_on_workers(
     }
   }
 
-  finish_report(model, edit report)
-  if detail == :everything {
-    for line in lines.totals(run.totals()) { Console.print(line) }
-  }
-
-  progress.flush()  // Freeing a large run's memory takes a while.
   proof_only(run.told())
 }

@@ -32,10 +32,7 @@ const brisk = Setup { workers: 2, speed: 1_000_000, period: 10, faults: perfect,
 fn print_sliced(source: Str, setup: Setup?, detail: Detail, slice_length: SliceLength?) {
   model = parse(source)
   var report: Report? = Report.new(model, 0, slice_length)
-  _ = match setup {
-    some(workers) => print_on_workers(model, workers, detail, edit report)
-    none => print_in_order(model, detail, edit report)
-  }
+  _ = run_and_print(model, setup, detail, edit report)
 }
 
 const busy_press = `
