@@ -3,7 +3,8 @@ import random
 import system { FakeStdout, Stdout }
 import ./mail { LetterId }
 import ./model { Visit, end_of_time }
-import ./samples { Sample, plain_history, workshop }
+import ./model_files { parse, workshop }
+import ./samples { Sample, plain_history }
 
 with Stdout = FakeStdout.new()
 
@@ -126,7 +127,7 @@ test "the rules hold in a quiet model" {
 }
 
 test "the rules hold in a busy model, whose letters crowd the network" {
-  model = samples.parse(`
+  model = parse(`
     {"until": 34, "seed": 0, "stations": [
       {"name": "a", "service": {"min": 1, "max": 1}, "next": ["b"]},
       {"name": "b", "jobs": 2, "service": {"min": 1, "max": 1}, "next": ["a"]},

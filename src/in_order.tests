@@ -1,4 +1,5 @@
-import ./samples { Sample, plain_history, workshop }
+import ./model_files { workshop }
+import ./samples { Sample, plain_history }
 
 fn history_of(model: Model) -> List<Visit> {
   var run = Run.new(model), visits = List<Visit>()

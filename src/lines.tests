@@ -1,14 +1,11 @@
 import ./model { Arrival }
+import ./model_files { model_of, station_named }
 import ./network { Traffic }
 import ./report { Row }
-import ./samples
 import ./timeline { Event }
 
-fn stations_named(first: Str, second: Str) -> Model {
-  service = `"service": {"min": 1, "max": 1}`
-  samples.parse("""
-    \{"until": 9, "stations": [\{"name": "{first}", {service}}, \{"name": "{second}", {service}}]}
-    """)
+fn two_stations(first: Str, second: Str) -> Model {
+  model_of(9, [station_named(first), station_named(second)])
 }
 
 // Every visit with one of two values in each part, and each place that it could go next.
@@ -28,12 +25,12 @@ test "no two visits read alike, even if a station is named after a word of their
   visits = small_visits()
   var words = Set<Text>()
   for visit in visits {
-    line = event(stations_named("a", "b"), visit)
+    line = event(two_stations("a", "b"), visit)
     for word in line.replace(",", "").replace(":", "").words() { words.add(word) }
   }
 
   for word in words {
-    model = stations_named("other", word)
+    model = two_stations("other", word)
     expect Set.of(visits.map(visit => event(model, visit))).size == visits.size
   }
 }
@@ -42,7 +39,7 @@ type Count = Int where 1 <= it <= 1_000_000_000_000
 
 // One line of each kind, with this for each of its whole numbers.
 fn lines_with(n: Count) -> List<Text> {
-  model = stations_named("a", "b")
+  model = two_stations("a", "b")
   arrival = Arrival { time: n, job: n, station: 0 }
   message = Message { kind: :event, event: Event { arrival, origin: 0, serial: 0 } }
   happenings: List<Happening> = [
@@ -121,7 +118,7 @@ test "a span of 10^18 is shown exactly" {
     longest_queue: 1999,
   }
 
-  expect figures_at(stations_named("a", "b"), 1, figures)
+  expect figures_at(two_stations("a", "b"), 1, figures)
     == "b from 0 to 1000000000000000000: came 3000, done 1000, holds 2000, busy 99.99%, "
       + "wait mean 333333333333333333.33 max 1000000000000000000, queue mean 1000.00 max 1999"
 }

@@ -1,4 +1,5 @@
 import ./model { Arrival }
+import ./samples { Few }
 import ./timeline { Event }
 
 fn message_at(time: Time) -> Message {
@@ -50,9 +51,7 @@ test "a silent receiver gets only probes, until any receipt from it brings back 
   expect outbox.due_times(92) == List.filled_by(17, at => 65 + 2 * at)
 }
 
-type Small = Int where 0 <= it <= 3
-
-test "each letter is accepted the first time, and never again" (letters: List<(Small, Small)>) {
+test "each letter is accepted the first time, and never again" (letters: List<(Few, Few)>) {
   var inbox = Inbox.new()
   for at, (from, number) in letters {
     expect inbox.accept(from, number) == not letters[..at].has((from, number))

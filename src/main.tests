@@ -1,16 +1,17 @@
 // These tests run the real main on a simulated machine.
 import server/scenarios { CommandResult, run_command }
 import ./model { end_of_time }
-import ./samples { Sample, press, workshop_source }
+import ./model_files { ping_pong_source, press_source, source_of, station_named, workshop_source }
+import ./samples { Sample, Small }
 
-const pair = `
+const saw_and_paint = `
   {"until": 6, "stations": [
     {"name": "saw", "jobs": 3, "service": {"min": 2, "max": 2}, "next": ["paint"]},
     {"name": "paint", "service": {"min": 3, "max": 3}}]}
   `
 
 // Worked out by hand. Job 2 would reach paint at 6, which is the model's end.
-const pair_history = """
+const saw_and_paint_history = """
   event     time 0: job 0 reaches saw, waits 0, leaves for paint at 2
   event     time 0: job 1 reaches saw, waits 2, leaves for paint at 4
   event     time 0: job 2 reaches saw, waits 4, leaves for paint at 6
@@ -24,16 +25,19 @@ fn with_tool(scene: fn()) {
   scenarios.run(
     main,
     autostart: false,
-    files: [("pair.json", pair), ("workshop.json", workshop)],
+    files: [("saw_and_paint.json", saw_and_paint), ("workshop.json", workshop)],
     scene,
   )
 }
 
 test "the history is printed in order" with scenarios {
   with_tool(() => {
-    expect run_command("pair.json --in-order") == CommandResult { stdout: pair_history }
-    expect run_command("pair.json --history") == CommandResult { stdout: pair_history }
-    expect run_command("- --history", input: pair) == CommandResult { stdout: pair_history }
+    expect run_command("saw_and_paint.json --in-order")
+      == CommandResult { stdout: saw_and_paint_history }
+    expect run_command("saw_and_paint.json --history")
+      == CommandResult { stdout: saw_and_paint_history }
+    expect run_command("- --history", input: saw_and_paint)
+      == CommandResult { stdout: saw_and_paint_history }
   })
 }
 
@@ -125,13 +129,8 @@ test "the workshop's run is as recorded" with scenarios {
 }
 
 test "a run with wary workers is as recorded" with scenarios {
-  source = `
-    {"until": 24, "stations": [
-      {"name": "a", "jobs": 1, "service": {"min": 1, "max": 1}, "next": ["b"]},
-      {"name": "b", "jobs": 1, "service": {"min": 1, "max": 1}, "next": ["a"]}]}
-    `
   expect_output(
-    source,
+    ping_pong_source(until: 24),
     "--workers 2 --speed 100 --period 200 --seed 8",
     recorded_wary_workers.trim_end().utf8_lossy(),
   )
@@ -183,7 +182,7 @@ test "a model with nothing in it settles at once" with scenarios {
 test "options under which no run could end are refused" with scenarios {
   with_tool(() => {
     for option in ["workers 0", "speed 0", "period 0", "loss 100", "delay 0", "outage 0"] {
-      outcome = run_command("pair.json --{option}")
+      outcome = run_command("saw_and_paint.json --{option}")
       expect outcome.exit_code == 2 and outcome.stdout.is_empty()
       expect outcome.stderr.contains("--{option.cut(' ').0}")
     }
@@ -197,9 +196,9 @@ fn refused(message: Str) -> CommandResult {
 test "a model that can't be used is refused" with scenarios {
   with_tool(() => {
     expect run_command("other.json") == refused(`"other.json": no such file or folder`)
-    expect run_command("-", input: pair.replace(`["paint"]`, `["drill"]`))
+    expect run_command("-", input: saw_and_paint.replace(`["paint"]`, `["drill"]`))
       == refused("no station is named drill")
-    expect run_command("-", input: pair.replace("paint", "saw"))
+    expect run_command("-", input: saw_and_paint.replace("paint", "saw"))
       == refused("two stations are named saw")
     expect run_command("-", input: "\{}") == refused(`"until": is needed`)
   })
@@ -207,14 +206,7 @@ test "a model that can't be used is refused" with scenarios {
 
 // A model with a station for each of these numbers of jobs.
 fn starting_with(jobs: [Int], until: Int) -> Text {
-  var entries = List<Text>()
-  for at, count in jobs {
-    entries.push(
-      "\{\"name\": \"s{at}\", \"jobs\": {count}, \"service\": \{\"min\": 1, \"max\": 1}}"
-    )
-  }
-
-  "\{\"until\": {until}, \"stations\": [{entries.join(",")}]}"
+  source_of(until, List.filled_by(jobs.size, at => station_named("s{at}", jobs[at])))
 }
 
 fn too_many(limit: Int) -> CommandResult {
@@ -244,8 +236,8 @@ test "a model just at the limit on jobs is run" with scenarios {
   expect_output(starting_with(jobs, 0), "--report --quiet{mode}", "model     nothing to measure")
 }
 
-// Worked out by hand, from `pair_history`.
-const pair_report = """
+// Worked out by hand, from `saw_and_paint_history`.
+const saw_and_paint_report = """
   station   saw from 1 to 6: came 0, done 3, holds 0, busy 100.00%, wait mean - max -, queue mean 0.80 max 2
   station   paint from 1 to 6: came 2, done 1, holds 1, busy 80.00%, wait mean 0.50 max 1, queue mean 0.20 max 1
   model     from 1 to 6: left 1, bottleneck saw
@@ -255,13 +247,13 @@ const pair_report = """
 test "the report comes after the history, and only the totals follow it" with scenarios {
   with_tool(() => {
     for mode in ["in-order", "history"] {
-      expect run_command("pair.json --{mode} --report --warmup 1")
-        == CommandResult { stdout: pair_history + pair_report }
+      expect run_command("saw_and_paint.json --{mode} --report --warmup 1")
+        == CommandResult { stdout: saw_and_paint_history + saw_and_paint_report }
     }
 
-    usual = run_command("pair.json").stdout
-    expect run_command("pair.json --report --warmup 1").stdout
-      == usual.replace("total     ticks", pair_report + "total     ticks")
+    usual = run_command("saw_and_paint.json").stdout
+    expect run_command("saw_and_paint.json --report --warmup 1").stdout
+      == usual.replace("total     ticks", saw_and_paint_report + "total     ticks")
   })
 }
 
@@ -270,15 +262,15 @@ test "an empty span has nothing to measure" with scenarios {
     nothing = "model     nothing to measure\n"
     for input in [
       `{"until": 5, "stations": []}`,
-      pair.replace(`"jobs": 3`, `"jobs": 0`),
-      pair.replace(`"until": 6`, `"until": 0`),
+      saw_and_paint.replace(`"jobs": 3`, `"jobs": 0`),
+      saw_and_paint.replace(`"until": 6`, `"until": 0`),
     ] {
       expect run_command("- --history --report", input: input) == CommandResult { stdout: nothing }
     }
 
     for warmup in [6, 1_000_000_000_000_000_000] {
-      expect run_command("pair.json --history --report --warmup {warmup}")
-        == CommandResult { stdout: pair_history + nothing }
+      expect run_command("saw_and_paint.json --history --report --warmup {warmup}")
+        == CommandResult { stdout: saw_and_paint_history + nothing }
     }
   })
 }
@@ -286,7 +278,7 @@ test "an empty span has nothing to measure" with scenarios {
 test "the report's options are refused without it, or out of range" with scenarios {
   with_tool(() => {
     for option in ["warmup 0", "every 1", "quiet"] {
-      outcome = run_command("pair.json --{option}")
+      outcome = run_command("saw_and_paint.json --{option}")
       expect outcome.exit_code == 2 and outcome.stdout.is_empty()
       expect outcome.stderr.contains("--{option.cut(' ').0} needs --report")
     }
@@ -297,7 +289,7 @@ test "the report's options are refused without it, or out of range" with scenari
       "every 0",
       "every 1000000000000000001",
     ] {
-      outcome = run_command("pair.json --report --{option}")
+      outcome = run_command("saw_and_paint.json --report --{option}")
       expect outcome.exit_code == 2 and outcome.stdout.is_empty()
     }
   })
@@ -476,8 +468,6 @@ fn check_times(output: [Str]) {
   }
 }
 
-type Small = Int where 1 <= it <= 8
-
 test "the report is the same on any workers, is settled, and changes no other line" (
   sample: Sample,
   warmup: Small,
@@ -503,7 +493,7 @@ test "the report is the same on any workers, is settled, and changes no other li
 test "a limit on states that isn't from 1 to 10^9 is refused" with scenarios {
   with_tool(() => {
     for value in ["0", "-1", "1000000001", "99999999999999999999", "1.5", "many", ""] {
-      outcome = run_command("pair.json --max-states {value}")
+      outcome = run_command("saw_and_paint.json --max-states {value}")
       expect outcome.exit_code == 2 and outcome.stdout.is_empty()
       expect outcome.stderr.lines()[0].contains("--max-states")
     }
@@ -530,7 +520,7 @@ test "a limit on states changes no event or figure, and nothing at all if it isn
 
 test "a fast worker stops at its limit, and goes on after each release" with scenarios {
   expect_output(
-    press,
+    press_source(until: 5),
     "--workers 1 --speed 100 --loss 0 --repeats 0 --delay 1 --max-states 2",
     """
       settled   tick 12: round 1, up to time 2
@@ -556,7 +546,7 @@ test "a fast worker stops at its limit, and goes on after each release" with sce
 
 test "a window still holds back a worker that has room for more states" with scenarios {
   expect_output(
-    press,
+    press_source(until: 5),
     "--workers 1 --window 2 --max-states 4",
     """
       settled   tick 17: round 1, up to time 3
@@ -579,7 +569,7 @@ test "a window still holds back a worker that has room for more states" with sce
 
 test "a run in order ignores the limit on states" with scenarios {
   expect_output(
-    press,
+    press_source(until: 5),
     "--in-order --max-states 1",
     """
       event     time 0: job 0 reaches press, waits 0, leaves for press at 1

@@ -1,3 +1,4 @@
+import ./model_files { model_of, station_named }
 import ./samples { Sample }
 
 const two_stations = `
@@ -62,10 +63,8 @@ test "every service time and every route is drawn" {
 
 // Two stations that differ only in name, and send twice as many jobs to the first as to the second.
 fn twins(seed: Int) -> Model {
-  rest = `"service": {"min": 1, "max": 4}, "next": ["a", "a", "b"]`
-  samples.parse("""
-    \{"until": 9, "seed": {seed}, "stations": [\{"name": "a", {rest}}, \{"name": "b", {rest}}]}
-    """)
+  stations = ["a", "b"].map(name => station_named(name, spread: 3, next: ["a", "a", "b"]))
+  model_of(9, stations, seed)
 }
 
 test "no two seeds or stations share their draws, even a few jobs apart" {

@@ -4,7 +4,7 @@ import ./rounds { Poll, Answer }
 import ./timeline { Event, Message }
 import ./worker { Receipt }
 
-const perfect = Faults { loss: 0, repeats: 0, delay: 1, outage: none }
+pub const perfect = Faults { loss: 0, repeats: 0, delay: 1, outage: none }
 
 // Polls each of two workers at each of 1,000 ticks, with the tick as the round. Returns the polls
 // that came out.

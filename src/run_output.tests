@@ -1,7 +1,7 @@
 import system { Stdout }
-import ./network { Faults }
+import ./model_files { parse, press_source }
+import ./network { Faults, perfect }
 import ./report { SliceLength }
-import ./samples { parse, press }
 import ./throttle { Limits }
 
 // Standard output as the reader of a pipe gets it: in batches, one for each flush.
@@ -25,7 +25,6 @@ Pipe is Stdout {
   }
 }
 
-const perfect = Faults { loss: 0, repeats: 0, delay: 1, outage: none }
 const brisk = Setup { workers: 2, speed: 1_000_000, period: 10, faults: perfect, seed: 1 }
 
 // A run on these workers, or else in order.
@@ -34,11 +33,6 @@ fn print_sliced(source: Str, setup: Setup?, detail: Detail, slice_length: SliceL
   var report: Report? = Report.new(model, 0, slice_length)
   _ = run_and_print(model, setup, detail, edit report)
 }
-
-const busy_press = `
-  {"until": 90000, "stations": [
-    {"name": "press", "jobs": 1, "service": {"min": 1, "max": 1}, "next": ["press"]}]}
-  `
 
 const crowd = `
   {"until": 1000000, "stations": [{"name": "gate", "jobs": 90000, "service": {"min": 1, "max": 1}}]}
@@ -63,19 +57,19 @@ test "no line is kept in the buffer through long work of any kind" with Stdout, 
   }
 
   // In each run, every line with these words comes after long work.
-  (source, setup, detail, length, words) = each<(Str, Setup?, Detail, SliceLength?, Str)>(
+  (source, setup, detail, length, words) = each<(Text, Setup?, Detail, SliceLength?, Str)>(
     // Waiting for a poll.
-    (press, waiting, :everything, none, "frees"),
-    (press, waiting, :history, none, "event"),
-    (press, waiting, :nothing, 2, "press from 2 to 4"),
+    (press_source(until: 5), waiting, :everything, none, "frees"),
+    (press_source(until: 5), waiting, :history, none, "event"),
+    (press_source(until: 5), waiting, :nothing, 2, "press from 2 to 4"),
     // Running, undoing, releasing and merging.
-    (busy_press, steady, :everything, none, "round 2,"),
+    (press_source(until: 90_000), steady, :everything, none, "round 2,"),
     (straggler, slow, :everything, none, "rollback "),
     (crowd, Setup { ..slow, workers: 9 }, :everything, none, "frees"),
     (crowd, Setup { ..slow, workers: 9 }, :everything, none, "job 0 reaches"),
     // Running in order, and measuring visits and departures.
-    (busy_press, none, :nothing, 30_000, "slice"),
-    (busy_press, brisk, :nothing, 30_000, "slice"),
+    (press_source(until: 90_000), none, :nothing, 30_000, "slice"),
+    (press_source(until: 90_000), brisk, :nothing, 30_000, "slice"),
     (crowd, none, :nothing, 30_000, "slice"),
     (crowd, none, :history, none, "station"),
   )
@@ -88,6 +82,11 @@ test "no line is kept in the buffer through long work of any kind" with Stdout, 
 }
 
 test "a run that prints a lot seldom flushes" with Stdout, Console = Pipe {} {
-  print_sliced(busy_press, each(none, some(Setup { ..brisk, speed: 4 })), :everything, 1)
+  print_sliced(
+    press_source(until: 90_000),
+    each(none, some(Setup { ..brisk, speed: 4 })),
+    :everything,
+    1,
+  )
   expect Console.batches.size < 200
 }

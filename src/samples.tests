@@ -1,8 +1,10 @@
 // Small generated models, and a slow, obvious way to run them.
 import random
 import ./model { Arrival, Model, Visit }
+import ./model_files { WrittenStation, model_of, parse, source_of, station_named }
 
-type Few = Int where 0 <= it <= 3
+pub type Small = Int where 1 <= it <= 8
+pub type Few = Int where 0 <= it <= 3
 type Until = Int where 0 <= it <= 40
 type Routes = List<u8> where it.size <= 3
 type StationSamples = List<StationSample> where it.size <= 6
@@ -12,59 +14,35 @@ pub data StationSample { jobs: Few, shortest: Few, spread: Few, next: Routes }
 
 pub data Sample { until: Until, seed: Int, stations: StationSamples }
 
-pub fn Sample.source(self) -> Text { source_of(@until, @seed, @entries(other_routes: [])) }
+pub fn Sample.source(self) -> Text { source_of(@until, @written(other_routes: []), @seed) }
 
 pub fn Sample.model(self) -> Model { parse(@source()) }
 
 // The same stations, in a model with no end in sight, where each also has a way out. A last job
 // comes by long after the others have left.
 pub fn Sample.open_model(self) -> Model {
-  others: List<Text> = [
-    `{"name": "late", "jobs": 1, "service": {"min": 1000000000, "max": 1000000000}, "next": ["out"]}`,
-    `{"name": "out", "service": {"min": 1, "max": 1}}`,
+  others: List<WrittenStation> = [
+    station_named("late", jobs: 1, service: 1_000_000_000, next: ["out"]),
+    station_named("out"),
   ]
-  parse(source_of(1_000_000_000_000_000_000, @seed, @entries(other_routes: [`"out"`]) + others))
+  model_of(1_000_000_000_000_000_000, @written(other_routes: ["out"]) + others, @seed)
 }
 
 // The same stations, each of which also sends jobs to one more, which passes them all on to the
 // first. No job leaves, so a mistake can go round and round.
 pub fn Sample.closed_model(self) -> Model {
   if @stations.is_empty() { return @model() }
-  back = `{"name": "back", "jobs": 1, "service": {"min": 1, "max": 1}, "next": ["s0"]}`
-  parse(source_of(40 + @until, @seed, @entries(other_routes: [`"back"`]) + [back]))
+  back = station_named("back", jobs: 1, next: ["s0"])
+  model_of(40 + @until, @written(other_routes: ["back"]) + [back], @seed)
 }
 
-fn Sample.entries(self, other_routes: List<Text>) -> List<Text> {
-  var entries = List<Text>()
-  for position, station in @stations {
-    shortest = 1 + station.shortest
-    service = "\{\"min\": {shortest}, \"max\": {shortest + station.spread}}"
-    routes = station.next.map(route => "\"s{Int(route) % @stations.size}\"")
-    next = (routes + other_routes).join(",")
-    entries.push(
-      "\{\"name\": \"s{position}\", \"jobs\": {station.jobs}, \"service\": {service}, \"next\": [{next}]}"
-    )
-  }
-
-  entries
+fn Sample.written(self, other_routes: List<Text>) -> List<WrittenStation> {
+  List.filled_by(@stations.size, position => {
+    StationSample { jobs, shortest, spread, next } = @stations[position]
+    routes = next.map(route => "s{Int(route) % @stations.size}")
+    station_named("s{position}", jobs, 1 + shortest, spread, routes + other_routes)
+  })
 }
-
-fn source_of(until: Int, seed: Int, entries: [Text]) -> Text {
-  "\{\"until\": {until}, \"seed\": {seed}, \"stations\": [{entries.join(",")}]}"
-}
-
-pub fn parse(source: [u8]) -> Model {
-  Model.parse(source) catch e { panic("bad model: {e}") }
-}
-
-pub fn workshop() -> Model { parse(workshop_source) }
-
-pub const workshop_source: [u8] = embed "../examples/workshop.json"
-
-pub const press = `
-  {"until": 5, "stations": [
-    {"name": "press", "jobs": 1, "service": {"min": 1, "max": 1}, "next": ["press"]}]}
-  `
 
 // This repeats `Model.draw` on purpose, so that a slip there doesn't change both sides of a test.
 fn plain_draw(model: Model, position: Size, served: Size) -> (Int, Size?) {

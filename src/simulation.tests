@@ -1,6 +1,9 @@
 import system { FakeStdout, Stdout }
-import ./network { Percent }
-import ./samples { Sample, parse, plain_history, workshop, workshop_source }
+import ./model_files {
+  WrittenStation, model_of, parse, ping_pong_source, station_named, workshop, workshop_source,
+}
+import ./network { Percent, perfect }
+import ./samples { Sample, Small, plain_history }
 import ./throttle { StateLimit }
 
 with Stdout = FakeStdout.new()
@@ -41,10 +44,9 @@ fn check(model: Model, setup: Setup) -> Totals {
   totals
 }
 
-// These are small so that a run is quick. The test after this one has the extremes.
-type Small = Int where 1 <= it <= 8
 type ModestLoss = Int where 0 <= it <= 70
 
+// These are small so that a run is quick. The test after this one has the extremes.
 data SmallSetup {
   workers: Small,
   speed: Small,
@@ -116,7 +118,7 @@ test "the seed decides both the faults and the workers' pace" {
   // With no jobs, only the faults can differ. With no faults, only the pace can.
   (model, faults) = each(
     (parse(`{"until": 5, "stations": []}`), Faults { ..rough, loss: 80 }),
-    (workshop(), Faults { loss: 0, repeats: 0, delay: 1, outage: none }),
+    (workshop(), perfect),
   )
   expect check(model, Setup { ..usual, faults, seed: 1 })
     != check(model, Setup { ..usual, faults, seed: 2 })
@@ -124,14 +126,14 @@ test "the seed decides both the faults and the workers' pace" {
 
 test "the largest numbers that a model may have don't overflow" {
   seed = each(Int.min_value(), Int.max_value())
-  model = parse("""
-    \{"until": 1000000000000000000, "seed": {seed}, "stations": [
-      \{"name": "a", "jobs": 20, "service": \{"min": 1000000000, "max": 1000000000}, "next": ["b"]},
-      \{"name": "b", "service": \{"min": 1000000000, "max": 1000000000}}]}
-    """)
-
+  stations: List<WrittenStation> = [
+    station_named("a", jobs: 20, service: 1_000_000_000, next: ["b"]),
+    station_named("b", service: 1_000_000_000),
+  ]
+  model = model_of(1_000_000_000_000_000_000, stations, seed)
+  setup = Setup { ..usual, seed, limits: Limits { window: Int.max_value() } }
   var last_leaves = 0
-  _ = run(model, Setup { ..usual, seed, limits: Limits { window: Int.max_value() } }, happening => {
+  _ = run(model, setup, happening => {
     if happening is :event(visit) { last_leaves = visit.leaves }
   })
 
@@ -210,11 +212,7 @@ test "however bad the network is, a run undoes only a few events for each that i
 }
 
 test "a run skips only ticks in which nothing could happen, and no poll" (small: SmallSetup) {
-  model = parse(`
-    {"until": 200, "stations": [
-      {"name": "a", "jobs": 1, "service": {"min": 1, "max": 1}, "next": ["b"]},
-      {"name": "b", "jobs": 1, "service": {"min": 1, "max": 1}, "next": ["a"]}]}
-    `)
+  model = parse(ping_pong_source(until: 200))
   setup = Setup { ..small.harsh(:speed), period: 100 * small.period }
   var simulation = Simulation.new(model, setup)
   while not simulation.is_over() {

@@ -1,11 +1,7 @@
-import ./samples
+import ./model_files { model_of, station_named }
 
 // One station, which takes 5 for each job and then sends it round again.
-fn lathe() -> Model {
-  samples.parse(
-    `{"until": 99, "stations": [{"name": "a", "service": {"min": 5, "max": 5}, "next": ["a"]}]}`
-  )
-}
+fn lathe() -> Model { model_of(99, [station_named("a", service: 5, next: ["a"])]) }
 
 fn event_at(time: Time, job: Size = 0, serial: Size = 0) -> Event {
   Event { arrival: Arrival { time, job, station: 0 }, origin: 1, serial }
@@ -75,8 +71,9 @@ test "a step at the settled time itself is kept" {
   expect timeline.events_done() == [event_at(4), event_at(7)]
 }
 
-type Small = Int where 0 <= it <= 2
-type Action = run | receive(kind: Kind, time: Small, job: Small, serial: Small)
+// With so few values, a cancellation often meets its event.
+type OneOfThree = Int where 0 <= it <= 2
+type Action = run | receive(kind: Kind, time: OneOfThree, job: OneOfThree, serial: OneOfThree)
 
 test "in any order, the events that weren't canceled end up run in order" (actions: List<Action>) {
   var timeline = Timeline.new(lathe(), 0, []), received = List<Message>()

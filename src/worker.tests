@@ -1,10 +1,10 @@
-import ./samples
+import ./model_files { parse, press_source }
 import ./timeline { Event, Kind }
 
 // A worker for each station. The slow job reaches `merge` at 5 and the quick one at 1, and `merge`
 // passes them on to `end`.
 fn junction() -> Model {
-  samples.parse(`
+  parse(`
     {"until": 99, "stations": [
       {"name": "slow", "jobs": 1, "service": {"min": 5, "max": 5}, "next": ["merge"]},
       {"name": "quick", "jobs": 1, "service": {"min": 1, "max": 1}, "next": ["merge"]},
@@ -185,10 +185,7 @@ test "a worker turns wary even while the settled time stands still" {
 }
 
 test "a wary worker earns more with each release, until its waste is forgiven" {
-  model = samples.parse(`
-    {"until": 999, "stations": [
-      {"name": "mill", "jobs": 1, "service": {"min": 1, "max": 1}, "next": ["mill"]}]}
-    `)
+  model = parse(press_source(until: 999))
   var workers = share_out(model, 1), held = List<Size>()
   edit worker = workers[0]
   worker.throttle.record_rollback(800)
