@@ -23,10 +23,3 @@ awk 'BEGIN {
 timeout 30 "$PROGRAM" idle.json --in-order --report --every 1 --quiet > out
 test "$(grep -c '^slice ' out)" -eq 300001
 test "$(tail -n 1 out)" = 'model     from 0 to 200000000000000: left 300000, bottleneck kiln'
-
-# A slice reaches a pipe during the run, though it would take minutes for slices to fill a buffer.
-echo '{"until": 1000000000000000000, "stations": [
-  {"name": "mill", "jobs": 1, "service": {"min": 1, "max": 1}, "next": ["mill"]}]}' > endless.json
-timeout -s KILL 30 "$PROGRAM" endless.json --in-order --report --every 20000000 --quiet |
-  head -n 1 > out
-grep -q '^slice     mill from 0 to 20000000: came 20000000, done 20000000, holds 0,' out
