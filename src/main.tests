@@ -1,10 +1,10 @@
 // These tests run the real main on a simulated machine.
 import server/scenarios { CommandResult, run_command }
 import ./model { end_of_time }
-import ./model_files { ping_pong_source, press_source, source_of, station_named, workshop_source }
+import ./model_files { press_source, starting_with, workshop_source }
 import ./samples { Sample, Small }
 
-const saw_and_paint = `
+pub const saw_and_paint = `
   {"until": 6, "stations": [
     {"name": "saw", "jobs": 3, "service": {"min": 2, "max": 2}, "next": ["paint"]},
     {"name": "paint", "service": {"min": 3, "max": 3}}]}
@@ -20,7 +20,7 @@ const saw_and_paint_history = """
 
   """
 
-fn with_tool(scene: fn()) {
+pub fn with_tool(scene: fn()) {
   workshop = workshop_source.utf8() else panic("the example is text")
   scenarios.run(
     main,
@@ -113,57 +113,6 @@ test "jobs from two stations are served in the order that they came, and then by
   )
 }
 
-const recorded_help: [u8] = embed "recorded/help.txt"
-const recorded_workshop: [u8] = embed "recorded/workshop.txt"
-const recorded_wary_workers: [u8] = embed "recorded/wary_workers.txt"
-const recorded_probes: [u8] = embed "recorded/probes.txt"
-
-test "the help is as recorded" with scenarios {
-  with_tool(() => {
-    expect run_command("--help") == CommandResult { stdout: recorded_help.utf8_lossy() }
-  })
-}
-
-test "the workshop's run is as recorded" with scenarios {
-  expect_output(workshop_source, "", recorded_workshop.trim_end().utf8_lossy())
-}
-
-test "a run with wary workers is as recorded" with scenarios {
-  expect_output(
-    ping_pong_source(until: 24),
-    "--workers 2 --speed 100 --period 200 --seed 8",
-    recorded_wary_workers.trim_end().utf8_lossy(),
-  )
-}
-
-test "a run with probes is as recorded" with scenarios {
-  source = `
-    {"until": 1000, "stations": [
-      {"name": "a", "jobs": 60, "service": {"min": 1, "max": 1}, "next": ["b"]},
-      {"name": "b", "jobs": 0, "service": {"min": 1, "max": 1}, "next": []}]}
-    `
-  expect_output(
-    source,
-    "--workers 2 --speed 8 --loss 0 --repeats 0 --delay 1 --period 50 --outage 10 --seed 11",
-    recorded_probes.trim_end().utf8_lossy(),
-  )
-}
-
-// These totals were recorded, so they only notice a change, such as an option that's passed on
-// wrongly.
-test "a run with every option is as it was" with scenarios {
-  with_tool(() => {
-    pace = "--workers 5 --speed 3 --window 9 --period 7"
-    faults = "--loss 30 --repeats 40 --delay 6 --outage 11 --seed 8"
-    expect run_command("workshop.json {pace} {faults}").stdout.lines().last_items(4) == [
-      "total     ticks 232, rounds 7, rollbacks 1",
-      "total     events run 21, undone 1, settled 20",
-      "total     states released 20, most held at once 11",
-      "total     packets sent 240, lost 78, repeated 54",
-    ]
-  })
-}
-
 test "the model's own seed changes the history" with scenarios {
   with_tool(() => {
     reseeded = workshop_source.replace(`"seed": 1`, `"seed": 2`).utf8_lossy()
@@ -177,63 +126,6 @@ test "a model with nothing in it settles at once" with scenarios {
   with_tool(() => {
     expect run_command("- --history", input: `{"until": 5, "stations": []}`) == CommandResult {}
   })
-}
-
-test "options under which no run could end are refused" with scenarios {
-  with_tool(() => {
-    for option in ["workers 0", "speed 0", "period 0", "loss 100", "delay 0", "outage 0"] {
-      outcome = run_command("saw_and_paint.json --{option}")
-      expect outcome.exit_code == 2 and outcome.stdout.is_empty()
-      expect outcome.stderr.contains("--{option.cut(' ').0}")
-    }
-  })
-}
-
-fn refused(message: Str) -> CommandResult {
-  CommandResult { exit_code: 2, stderr: "settle: {message}\n" }
-}
-
-test "a model that can't be used is refused" with scenarios {
-  with_tool(() => {
-    expect run_command("other.json") == refused(`"other.json": no such file or folder`)
-    expect run_command("-", input: saw_and_paint.replace(`["paint"]`, `["drill"]`))
-      == refused("no station is named drill")
-    expect run_command("-", input: saw_and_paint.replace("paint", "saw"))
-      == refused("two stations are named saw")
-    expect run_command("-", input: "\{}") == refused(`"until": is needed`)
-  })
-}
-
-// A model with a station for each of these numbers of jobs.
-fn starting_with(jobs: [Int], until: Int) -> Text {
-  source_of(until, List.filled_by(jobs.size, at => station_named("s{at}", jobs[at])))
-}
-
-fn too_many(limit: Int) -> CommandResult {
-  refused("the stations start with more than the limit of {limit} jobs in all")
-}
-
-test "a model with too many jobs is refused, whatever its end" with scenarios {
-  with_tool(() => {
-    for until in [0, 5] {
-      expect run_command("- --report --quiet", input: starting_with([5_000_000, 5_000_001], until))
-        == too_many(10_000_000)
-      expect run_command("- --in-order", input: starting_with([60_000_000, 40_000_001], until))
-        == too_many(100_000_000)
-
-      most = Int.max_value()
-      for jobs in [[1_000_000_000, 0], [1_000_000_001, 0], [most, most]] {
-        expect run_command("-", input: starting_with(jobs, until)) == too_many(10_000_000)
-        expect run_command("- --in-order", input: starting_with(jobs, until))
-          == too_many(100_000_000)
-      }
-    }
-  })
-}
-
-test "a model just at the limit on jobs is run" with scenarios {
-  (jobs, mode) = each(([6_000_000, 4_000_000], ""), ([60_000_000, 40_000_000], " --in-order"))
-  expect_output(starting_with(jobs, 0), "--report --quiet{mode}", "model     nothing to measure")
 }
 
 // Worked out by hand, from `saw_and_paint_history`.
@@ -275,27 +167,7 @@ test "an empty span has nothing to measure" with scenarios {
   })
 }
 
-test "the report's options are refused without it, or out of range" with scenarios {
-  with_tool(() => {
-    for option in ["warmup 0", "every 1", "quiet"] {
-      outcome = run_command("saw_and_paint.json --{option}")
-      expect outcome.exit_code == 2 and outcome.stdout.is_empty()
-      expect outcome.stderr.contains("--{option.cut(' ').0} needs --report")
-    }
-
-    for option in [
-      "warmup -1",
-      "warmup 1000000000000000001",
-      "every 0",
-      "every 1000000000000000001",
-    ] {
-      outcome = run_command("saw_and_paint.json --report --{option}")
-      expect outcome.exit_code == 2 and outcome.stdout.is_empty()
-    }
-  })
-}
-
-fn expect_output(source: [u8], options: Str, output: Str) {
+pub fn expect_output(source: [u8], options: Str, output: Str) {
   with_tool(() => {
     expect run_command("- {options}", input: source) == CommandResult { stdout: "{output}\n" }
   })
@@ -487,16 +359,6 @@ test "the report is the same on any workers, is settled, and changes no other li
     expect output.filter(line => not is_report(line))
       == run_command("- {setup}", input: input).stdout.lines()
     check_times(output)
-  })
-}
-
-test "a limit on states that isn't from 1 to 10^9 is refused" with scenarios {
-  with_tool(() => {
-    for value in ["0", "-1", "1000000001", "99999999999999999999", "1.5", "many", ""] {
-      outcome = run_command("saw_and_paint.json --max-states {value}")
-      expect outcome.exit_code == 2 and outcome.stdout.is_empty()
-      expect outcome.stderr.lines()[0].contains("--max-states")
-    }
   })
 }
 

@@ -51,3 +51,8 @@ pub fn ping_pong_source(until: Int) -> Text {
     station_named("b", jobs: 1, next: ["a"]),
   ])
 }
+
+// A model with a station for each of these numbers of jobs.
+pub fn starting_with(jobs: [Int], until: Int) -> Text {
+  source_of(until, List.filled_by(jobs.size, at => station_named("s{at}", jobs[at])))
+}
