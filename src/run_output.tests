@@ -1,5 +1,6 @@
+// When the lines of a run reach a pipe. Each test sets one kind of long work apart from the others.
 import system { Stdout }
-import ./model_files { parse, press_source }
+import ./model_files { model_of, parse, press_source, station_named }
 import ./network { Faults, perfect }
 import ./report { SliceLength }
 import ./throttle { Limits }
@@ -25,55 +26,37 @@ Pipe is Stdout {
   }
 }
 
+with Stdout, Console = Pipe {}
+
 const brisk = Setup { workers: 2, speed: 1_000_000, period: 10, faults: perfect, seed: 1 }
 
-// A run on these workers, or else in order.
-fn print_sliced(source: Str, setup: Setup?, detail: Detail, slice_length: SliceLength?) {
-  model = parse(source)
+// Delays spread the packets over many ticks, so that a tick seldom has two kinds of work. The tests
+// need a seed with which a round ends before the late job comes, and the gate's worker isn't the
+// last to hear of the end. Seed 3 is one such.
+const spread_out = Setup { ..brisk, faults: Faults { ..perfect, delay: 50 }, period: 1, seed: 3 }
+
+// Each third of this is several times the work between two flushes.
+const many = 90_000
+
+fn long_press() -> Model { parse(press_source(until: many)) }
+
+// All of its events are at time 0, and its jobs then leave one at a time.
+fn crowd() -> Model { model_of(1_000_000, [station_named("gate", jobs: many)]) }
+
+// With no setup, the run is in order.
+fn print_with_report(
+  model: Model,
+  detail: Detail,
+  setup: Setup? = none,
+  slice_length: SliceLength? = none,
+) {
   var report: Report? = Report.new(model, 0, slice_length)
   _ = run_and_print(model, setup, detail, edit report)
 }
 
-const crowd = `
-  {"until": 1000000, "stations": [{"name": "gate", "jobs": 90000, "service": {"min": 1, "max": 1}}]}
-  `
-
-// With a long delay, the late job reaches the press long after that has run ahead.
-const straggler = `
-  {"until": 90000, "stations": [
-    {"name": "press", "jobs": 1, "service": {"min": 1, "max": 1}, "next": ["press"]},
-    {"name": "late", "jobs": 1, "service": {"min": 1, "max": 1}, "next": ["press"]}]}
-  `
-
-test "no line is kept in the buffer through long work of any kind" with Stdout, Console = Pipe {} {
-  waiting = Setup { ..brisk, limits: Limits { window: 0 }, period: 30_000 }
-  slow = Setup { ..brisk, faults: Faults { ..perfect, delay: 50 }, period: 1, seed: 3 }
-  steady = Setup {
-    ..slow,
-    workers: 1,
-    speed: 4000,
-    period: 100,
-    limits: Limits { max_states: 30_000 },
-  }
-
-  // In each run, every line with these words comes after long work.
-  (source, setup, detail, length, words) = each<(Text, Setup?, Detail, SliceLength?, Str)>(
-    // Waiting for a poll.
-    (press_source(until: 5), waiting, :everything, none, "frees"),
-    (press_source(until: 5), waiting, :history, none, "event"),
-    (press_source(until: 5), waiting, :nothing, 2, "press from 2 to 4"),
-    // Running, undoing, releasing and merging.
-    (press_source(until: 90_000), steady, :everything, none, "round 2,"),
-    (straggler, slow, :everything, none, "rollback "),
-    (crowd, Setup { ..slow, workers: 9 }, :everything, none, "frees"),
-    (crowd, Setup { ..slow, workers: 9 }, :everything, none, "job 0 reaches"),
-    // Running in order, and measuring visits and departures.
-    (press_source(until: 90_000), none, :nothing, 30_000, "slice"),
-    (press_source(until: 90_000), brisk, :nothing, 30_000, "slice"),
-    (crowd, none, :nothing, 30_000, "slice"),
-    (crowd, none, :history, none, "station"),
-  )
-  print_sliced(source, setup, detail, length)
+// Every line with these words came after long work, during which the lines before it should have
+// been flushed. So it has to begin a batch.
+fn expect_flush_before(words: Str) {
   expect Console.batches.any(batch => batch[0].contains(words))
   for batch in Console.batches { expect not batch[1..].any(line => line.contains(words)) }
 
@@ -81,12 +64,82 @@ test "no line is kept in the buffer through long work of any kind" with Stdout, 
   expect Console.buffer.is_empty()
 }
 
-test "a run that prints a lot seldom flushes" with Stdout, Console = Pipe {} {
-  print_sliced(
-    press_source(until: 90_000),
-    each(none, some(Setup { ..brisk, speed: 4 })),
-    :everything,
-    1,
-  )
+test "no line is kept in the buffer while workers wait for a poll" {
+  // With a window of 0, each event has to wait for a round.
+  waiting = Setup { ..brisk, limits: Limits { window: 0 }, period: many / 3 }
+  model = parse(press_source(until: 5))
+  match each(Detail.all) {
+    :everything => {
+      print_with_report(model, :everything, waiting)
+      expect_flush_before("frees")
+    }
+    :history => {
+      print_with_report(model, :history, waiting)
+      expect_flush_before("event")
+    }
+    :nothing => {
+      print_with_report(model, :nothing, waiting, slice_length: 2)
+      expect_flush_before("press from 2 to 4")
+    }
+  }
+}
+
+test "no line is kept in the buffer while a worker runs events" {
+  // The limit stops the worker until the first release is printed. At this speed it then takes many
+  // ticks to fill up again, and the long period leaves that as the only work before round 2 ends.
+  steady = Setup {
+    ..spread_out,
+    workers: 1,
+    speed: 4000,
+    period: 100,
+    limits: Limits { max_states: many / 3 },
+  }
+
+  print_with_report(long_press(), :everything, steady)
+  expect_flush_before("round 2,")
+}
+
+test "no line is kept in the buffer while a worker undoes events" {
+  // The late job reaches the press long after that has run ahead.
+  model = model_of(many, [
+    station_named("press", jobs: 1, next: ["press"]),
+    station_named("late", jobs: 1, next: ["press"]),
+  ])
+  print_with_report(model, :everything, spread_out)
+  expect_flush_before("rollback ")
+}
+
+// Visits are merged once the last worker has heard that they're settled. Eight idle workers make
+// that a later tick than the one in which the gate's worker releases them.
+const with_idle_workers = Setup { ..spread_out, workers: 9 }
+
+test "no line is kept in the buffer while a worker releases states" {
+  print_with_report(crowd(), :everything, with_idle_workers)
+  expect_flush_before("frees")
+}
+
+test "no line is kept in the buffer while visits are merged" {
+  print_with_report(crowd(), :everything, with_idle_workers)
+  expect_flush_before("job 0 reaches")
+}
+
+test "no line is kept in the buffer while the report measures visits" {
+  print_with_report(long_press(), :nothing, each(none, some(brisk)), slice_length: many / 3)
+  expect_flush_before("slice")
+}
+
+test "no slice is kept in the buffer while the report measures departures" {
+  print_with_report(crowd(), :nothing, slice_length: many / 3)
+  expect_flush_before("slice")
+}
+
+test "no event is kept in the buffer while the report measures departures" {
+  print_with_report(crowd(), :history)
+  expect_flush_before("station")
+}
+
+test "a run that prints a lot seldom flushes" {
+  setup = each(none, some(Setup { ..brisk, speed: 4 }))
+  print_with_report(long_press(), :everything, setup, slice_length: 1)
   expect Console.batches.size < 200
 }
