@@ -27,16 +27,14 @@ pub type Throttle {
 
 pub fn Throttle.new(limits: Limits) -> Throttle { Throttle { limits } }
 
-// Whether the worker has to wait before it runs an event that's `ahead` of the settled time by this
-// much. The earliest event of all is never held back for good, since the rounds bring the settled
-// time right up to it.
-pub fn Throttle.holds_back(self, ahead: Int, held: Size) -> Bool {
-  // Even a full worker runs an event at the settled time, since nothing is released until it has.
-  if ahead <= 0 { return false }
-  is_too_far = @limits.window is some(window) and ahead > window
+// How far past the settled time the worker may run for now, or none if there's no limit. Even a
+// full worker runs the events at the settled time, since nothing is released until it has. So the
+// earliest event of all is never held back for good: the rounds bring the settled time right up to
+// it.
+pub fn Throttle.max_ahead(self, held: Size) -> Time? {
   is_full = @limits.max_states is some(most) and held >= most
   is_spent = @allowance == 0 and @is_wary(held)
-  is_too_far or is_full or is_spent
+  if is_full or is_spent { 0 } else { @limits.window }
 }
 
 pub fn Throttle.is_wary(self, held: Size) -> Bool { @waste > patience + held }

@@ -142,7 +142,8 @@ pub fn Worker.is_wary(self) -> Bool {
 }
 
 fn Worker.is_held_back(self) -> Bool {
-  @throttle.holds_back(ahead: @timeline.next_time() - @settled, held: @timeline.done.size)
+  most = @throttle.max_ahead(held: @timeline.done.size) else return false
+  @timeline.next_time() - @settled > most
 }
 
 // Whether it has nothing to run or to send until a packet comes.
