@@ -30,9 +30,9 @@ with Stdout, Console = Pipe {}
 
 const brisk = Setup { workers: 2, speed: 1_000_000, period: 10, faults: perfect, seed: 1 }
 
-// Delays spread the packets over many ticks, so that a tick seldom has two kinds of work. The tests
-// need a seed with which a round ends before the late job comes, and the gate's worker isn't the
-// last to hear of the end. Seed 3 is one such.
+// Random delays spread the packets over many ticks, so that a tick seldom has two kinds of work.
+// The tests below say what timing they need. Many seeds give all of that, and 3 is just one of
+// them.
 const spread_out = Setup { ..brisk, faults: Faults { ..perfect, delay: 50 }, period: 1, seed: 3 }
 
 // Each third of this is several times the work between two flushes.
@@ -85,8 +85,9 @@ test "no line is kept in the buffer while workers wait for a poll" {
 }
 
 test "no line is kept in the buffer while a worker runs events" {
-  // The limit stops the worker until the first release is printed. At this speed it then takes many
-  // ticks to fill up again, and the long period leaves that as the only work before round 2 ends.
+  // The limit stops the worker until its first release. A tick's lines are printed after its work,
+  // so the low speed leaves most of the next events to later ticks. The seed has to put enough of
+  // those before the end of round 2.
   steady = Setup {
     ..spread_out,
     workers: 1,
@@ -100,7 +101,7 @@ test "no line is kept in the buffer while a worker runs events" {
 }
 
 test "no line is kept in the buffer while a worker undoes events" {
-  // The late job reaches the press long after that has run ahead.
+  // The late job has to reach the press after that has run ahead, and a line has been printed.
   model = model_of(many, [
     station_named("press", jobs: 1, next: ["press"]),
     station_named("late", jobs: 1, next: ["press"]),
@@ -109,8 +110,8 @@ test "no line is kept in the buffer while a worker undoes events" {
   expect_flush_before("rollback ")
 }
 
-// Visits are merged once the last worker has heard that they're settled. Eight idle workers make
-// that a later tick than the one in which the gate's worker releases them.
+// Visits are merged once the last worker has heard that they're settled, which has to be in a later
+// tick than the one that releases them. With eight idle workers, the gate's is seldom the last.
 const with_idle_workers = Setup { ..spread_out, workers: 9 }
 
 test "no line is kept in the buffer while a worker releases states" {
