@@ -32,9 +32,9 @@ pub fn Throttle.new(limits: Limits) -> Throttle { Throttle { limits } }
 // earliest event of all is never held back for good: the rounds bring the settled time right up to
 // it.
 pub fn Throttle.max_ahead(self, held: Size) -> Time? {
-  is_full = @limits.max_states is some(most) and held >= most
-  is_spent = @allowance == 0 and @is_wary(held)
-  if is_full or is_spent { 0 } else { @limits.window }
+  if @limits.max_states is some(most) and held >= most { return 0 }
+  if @is_wary(held) and @allowance == 0 { return 0 }
+  @limits.window
 }
 
 pub fn Throttle.is_wary(self, held: Size) -> Bool { @waste > patience + held }
