@@ -1,52 +1,54 @@
 # The Past Is Settled
 
-Runs a queueing model on several optimistic workers (Time Warp), over a simulated network that
-loses, repeats, delays and reorders packets. Each worker runs ahead without waiting. When a message
-comes that's dated in its past, it rewinds, and cancels what it wrongly sent. Periodic rounds find
-the *settled time*, before which nothing can be undone, and the states saved before it are released.
+This program is for someone who wants to know where work piles up, in a workshop, a kitchen or any
+other place where jobs queue at one station after another. You describe the stations in a small file.
+The program works out what happens to every job, how long the jobs wait, and which station is the
+bottleneck.
 
-## Running it
+It's also for a team that wants to split a large simulation among several computers, and needs to see
+that the answer stays right when their network fails. The program acts out those computers and their
+network, and shows each mistake that they make and undo. It does all that on one core, so it's a way to
+study the method, and not a way to get the answer sooner.
 
-    stet build
-    tmp/main examples/workshop.json
+## From a model to its bottleneck
 
-Here are some of the lines that it prints. *Time* is the model's, and *ticks* are the network's.
+Build the program with `stet build`, which writes tmp/main. Here is the model in examples/bakery.json.
+Three jobs are waiting at a mixer, which takes from 1 to 3 units of time for each. They go on to an
+oven, which takes 5, and then they leave.
 
-    rollback  tick 9: worker 0 gets job 0 at saw for time 8, undoes 2 events, sends 2 cancellations
-    dropped   tick 14: worker 1 gets job 2 at paint for time 14, whose cancellation came first
-    settled   tick 20: round 1, up to time 3
-    released  tick 23: worker 0 frees 3 saved states from before time 3
-    event     time 0: job 1 reaches saw, waits 3, leaves for paint at 6
-    total     events run 53, undone 33, settled 20
+    {
+      "until": 100,
+      "stations": [
+        {"name": "mixer", "jobs": 3, "service": {"min": 1, "max": 3}, "next": ["oven"]},
+        {"name": "oven", "service": {"min": 5, "max": 5}}
+      ]
+    }
 
-The `event` lines are the settled history. These two commands print the same one:
+The model's *history* has an *event* for each time that a job reaches a station.
 
-    tmp/main examples/workshop.json --in-order
-    tmp/main examples/workshop.json --history --workers 5 --loss 60 --outage 40 --seed 7
+    $ tmp/main examples/bakery.json --history
+    event     time 0: job 0 reaches mixer, waits 0, leaves for oven at 2
+    event     time 0: job 1 reaches mixer, waits 2, leaves for oven at 4
+    event     time 0: job 2 reaches mixer, waits 4, leaves for oven at 7
+    event     time 2: job 0 reaches oven, waits 0, leaves the model at 7
+    event     time 4: job 1 reaches oven, waits 3, leaves the model at 12
+    event     time 7: job 2 reaches oven, waits 5, leaves the model at 17
 
-`--help` lists the options. The exit code is 2 for a bad option or model.
+The *report* sums up each station, and names the bottleneck.
 
-Every line reaches a pipe or a file within about a second, so a slow run can be watched or stopped.
+    $ tmp/main examples/bakery.json --report --quiet
+    station   mixer from 0 to 17: came 3, done 3, holds 0, busy 41.18%, wait mean 2.00 max 4, queue mean 0.35 max 2
+    station   oven from 0 to 17: came 3, done 3, holds 0, busy 88.24%, wait mean 2.67 max 5, queue mean 0.47 max 1
+    model     from 0 to 17: left 3, bottleneck oven
 
-If workers are much faster than the network, as with a high `--speed`, `--loss` or `--delay`, most
-of what they run ahead is undone. A worker that undoes over about 8 events for each that's settled
-holds itself back. `--window N` can cut the waste further, by keeping workers within N of the
-settled time. Choose an N of about two service times.
+The last job left at time 17. The oven was busy for 88% of that time and the mixer for only 41%, so the
+oven is the bottleneck.
 
-`--max-states N` gives a limit in saved states instead, from 1 to 10^9. A worker that holds N stops
-running ahead, until a release or a rollback leaves it fewer. Either option can hold a worker back,
-and neither changes the history or the report. The limit is each worker's own, while `most held at
-once` counts them all. Two workers that held a million states in 167 MB took under 2 MB with
-`--max-states 1000`, and no longer. With `--max-states 1` they took seven times as long.
+If you only want these answers, add `--in-order`, which gives the same ones sooner. `--help` lists all
+the options. The exit code is 2 for a bad option or model. Every line reaches a pipe or a file within
+about a second, so a slow run can be watched or stopped.
 
-An event at the settled time isn't ahead, and a full worker still runs it, or the run could never
-end. So a worker with more than N events at one time, such as its jobs at time 0, holds them all.
-
-## The model
-
-    {"until": 20, "seed": 1, "stations": [
-      {"name": "saw", "jobs": 3, "service": {"min": 2, "max": 4}, "next": ["saw", "ship"]},
-      {"name": "ship", "service": {"min": 1, "max": 1}}]}
+## Writing a model
 
 A station serves one job at a time, in the order that they came, for a random time from `min` to
 `max`. The job then goes to a random one of `next`, or leaves if there's none. Repeat a name to make
@@ -54,21 +56,25 @@ it likelier. `jobs` are waiting at time 0, and nothing arrives at `until` or lat
 is 1 if it's left out, decides the random choices, so the history depends on this file alone.
 
 Every job is in memory from the start, so the stations may start with 10000000 jobs in all, or
-100000000 with `--in-order`. A model with more is refused, whatever its `until` is. At the first limit,
-a run takes about 5 GB, or 9 GB if every job goes on to a second station. At the second, it takes
-about 2.5 GB, or 4 GB with `--report`.
+100000000 with `--in-order`. A model with more is refused, whatever its `until` is.
 
-## The report
+### What a model can't express
 
-`--report` shows where jobs wait. It adds lines like these to any run, and changes no other line.
+- No jobs come from outside over time. Every job is waiting at some station at time 0.
+- A station has just one server, so it can't work on two jobs at once.
+- A station's queue has no limit, so a job is never turned away or kept at the station before.
 
-    slice     saw from 0 to 5: came 3, done 1, holds 2, busy 100.00%, wait mean 4.00 max 8, queue mean 1.80 max 2
-    station   saw from 0 to 13: came 3, done 3, holds 0, busy 92.31%, wait mean 4.00 max 8, queue mean 0.92 max 2
-    model     from 0 to 13: left 3, bottleneck saw
+You can stand in for outside arrivals with a station that starts with many jobs and lets them out one
+at a time. But that station is always busy while it has jobs, so it's likely to be named the
+bottleneck. In that case, compare how busy the other stations are yourself.
+
+## Reading the report
+
+`--report` adds the report to any run, and changes no other line. `--quiet` prints only the report.
 
 The measured span starts at 0, or at `--warmup T`. It ends at `until`, or when every job has left the
 model. `--every N` also cuts it into slices, which are printed as the history passes them, with a
-line for each station that a job came to or left. `--quiet` prints only the report.
+`slice` line for each station that a job came to or left. A *visit* is one job's stay at one station.
 
 | From A to B | |
 |-|-|
@@ -84,36 +90,76 @@ line for each station that a job came to or left. `--quiet` prints only the repo
 Means are exact, and are shown with two decimals, with halves rounded up. If the span is empty, the
 report is just `model     nothing to measure`.
 
-## How it works
+## Watching the workers
 
-| In src/ | |
-|-|-|
-| model, in_order | The queueing rules, and the plain run on one worker |
-| history | What a model's history is, and why it has only one |
-| timeline | One worker's events: running, saving state, rewinding and canceling |
-| mail | Retries and receipts, so that each message is obeyed once |
-| worker, rounds | The rules of a worker and of the coordinator |
-| timeline_terms, worker_terms | The terms that the claims about those use |
-| cluster | All the nodes together |
-| safety, delivery, settled | Why the settled time is safe, each message comes once, and the settled steps are the history |
-| network, simulation, merge | The faults, the ticks that drive it all, and one history from the workers' released steps |
-| figures | What a station's figures are |
-| meter, report, report_terms | One station's running figures, the span and its slices, and the terms that their claims use |
-| progress | Flushing the output during long work |
+Without `--in-order`, the stations are shared among *workers*, on a simulated network that loses,
+repeats, delays and reorders packets. Each worker runs ahead without waiting for the others, and saves
+a state for each event so that it can undo it. When a message comes that's dated in its past, it rolls
+back, and cancels what it wrongly sent. In periodic *rounds*, a coordinator finds the *settled time*,
+before which nothing can be undone, and the states saved before it are released. This method is known
+as Time Warp.
 
-In a round, each worker answers with the earliest time among its waiting events and its messages that
-have no receipt yet. The least answer is the settled time. A receipt says which round its sender has
-answered in, and a worker that's behind answers before it takes the receipt. So no message slips
-between two answers.
+With no options, the program prints all of that around the same history. *Time* is the model's, and
+*ticks* are the network's.
 
-An event that was sent by mistake can go round and round the stations, just ahead of its
-cancellation. So a worker that undoes far more than it keeps turns *wary*, and runs ahead only as far
-as its settled work earns. That lets the cancellations catch up.
+    $ tmp/main examples/bakery.json
+    rollback  tick 20: worker 1 gets job 1 at oven for time 4, undoes 1 event, sends 0 cancellations
+    settled   tick 24: round 1, up to time 4
+    released  tick 33: worker 0 frees 3 saved states from before time 4
+    released  tick 45: worker 1 frees 1 saved state from before time 4
+    event     time 0: job 0 reaches mixer, waits 0, leaves for oven at 2
+    event     time 0: job 1 reaches mixer, waits 2, leaves for oven at 4
+    event     time 0: job 2 reaches mixer, waits 4, leaves for oven at 7
+    event     time 2: job 0 reaches oven, waits 0, leaves the model at 7
+    settled   tick 47: round 2, up to the end
+    released  tick 54: worker 1 frees 2 saved states from before the end
+    event     time 4: job 1 reaches oven, waits 3, leaves the model at 12
+    event     time 7: job 2 reaches oven, waits 5, leaves the model at 17
+    total     ticks 54, rounds 2, rollbacks 1
+    total     events run 7, undone 1, settled 6
+    total     states released 6, most held at once 6
+    total     packets sent 27, lost 3, repeated 0
 
-A worker that gets no receipts from another sends it only a few of its messages again, as probes.
-The first receipt brings back the rest.
+Here the oven's worker heard of job 2 before job 1, so it had to undo one event. The larger model in
+examples/workshop.json has many more rollbacks, and also `dropped` lines, each for an event whose
+cancellation came first. Options such as `--workers 5 --loss 60 --outage 40` change the run, but never
+its history or its report.
+
+Two options hold the workers back.
+
+- **`--max-states N` is for saving memory.** A worker that holds N saved states stops running ahead,
+  until a release or a rollback leaves it fewer. N can be from 1 to 10^9. The limit is each worker's
+  own, while `most held at once` counts them all. A full worker still runs an event at the settled
+  time, or the run could never end. So a worker with more than N events at one time, such as its jobs
+  at time 0, holds them all.
+- **`--window N` is for cutting wasted work.** If workers are much faster than the network, as with a
+  high `--speed`, `--loss` or `--delay`, most of what they run ahead is undone. This option keeps them
+  within N of the settled time. Choose an N of about two service times.
+
+Even with neither, a worker that undoes over about 8 events for each that's settled turns *wary*, and
+holds itself back.
+
+## Times and sizes
+
+These were measured by hand, so take them as a rough guide. A blank means that there's no measurement.
+
+| Model | Run | Time | Memory |
+|-|-|-|-|
+| 100,000 stations, 9.8 million events | 64 workers | 1 minute | 170 MB |
+| The same | `--in-order` | 7 s | |
+| 100,000 stations, 5.8 million events | 64 workers, `--report --every 1` | 25 s | 210 MB |
+| A few stations, half a million or 50 million events | `--report` | | under 2 MB |
+| One in which two workers come to hold a million states | No limit | | 167 MB |
+| The same | `--max-states 1000` | no longer | under 2 MB |
+| The same | `--max-states 1` | 7 times as long | |
+| 10 million jobs at one station | On workers | | 5 GB |
+| The same, where every job goes on to a second station | On workers, `--report --quiet` | 25 s | 9 GB |
+| 100 million jobs at one station | `--in-order` | | 2.5 GB |
+| The same | `--in-order --report --quiet` | 45 s | 4 GB |
 
 ## What's proved
+
+`stet prove` checks that the statements in this section hold for every model and every run.
 
 **The settled history equals the run in order,** whatever the workers, faults, `--window` and
 `--max-states`. A model has only one history: its first jobs come, each station serves its jobs one
@@ -174,6 +220,8 @@ totals into means and percentages is only tested.
 
 ## What's only tested
 
+`stet test --scripts` tries these on examples and on generated cases, but they aren't proved.
+
 - Every run ends. That's tried on generated models and faults, and against a hostile network.
 - On a very bad network, a run undoes only a few events for each that it settles. A long outage costs
   only a few packets for each job and each tick.
@@ -186,7 +234,8 @@ totals into means and percentages is only tested.
 - The draws are fair, and differ with the model's seed and with the station.
 - Each fault comes as often as asked and touches every kind of packet, and an outage cuts off just
   one worker.
-- The options, the wording of every line, and all that's in the lines about workers and totals.
+- The options are read rightly, every line has the right wording, and the lines about workers and totals
+  have the right figures.
 - Each of the report's lines is printed, in its place, and is rounded correctly. The span ends when
   every job has left the model. The figures are also compared with a plain version.
 - The report's empty slices and idle stations cost no time.
@@ -195,9 +244,40 @@ totals into means and percentages is only tested.
 The history is also compared with a separate simulator that has real queues and makes its own draws,
 which would show a slip in the definition above, and with `--in-order` on a model of 5,000 stations.
 
-The largest run so far had 100,000 stations, 64 workers and 9.8 million settled events, and took
-about a minute and 170 MB. The workers are simulated on one core, so `--in-order` is faster: 7 s.
+## How it works
 
-The report's memory was measured by hand. A small model took under 2 MB for half a million events, and
-also for 50 million. With 100,000 stations, 64 workers and 5.8 million events, `--report --every 1`
-took 25 s and 210 MB.
+| In src/ | |
+|-|-|
+| main, options | Reading the command line and the model |
+| run_output, report_output, lines | Printing a run and its report as they go, and the wording of each line |
+| model, in_order | The queueing rules, and the plain run on one worker |
+| history | What a model's history is, and why it has only one |
+| timeline | One worker's events: running, saving state, rewinding and canceling |
+| mail | Retries and receipts, so that each message is obeyed once |
+| worker, rounds | The rules of a worker and of the coordinator |
+| throttle | All that holds a worker back: its window, its limit on states and its wariness |
+| timeline_terms, worker_terms | The terms that the claims about a timeline and a worker use |
+| cluster | All the nodes together |
+| safety, delivery, settled | Why the settled time is safe, each message comes once, and the settled steps are the history |
+| ticks, network | The network's time, and its faults |
+| simulation, merge | The loop that drives it all, and one history from the workers' released steps |
+| figures | What a station's figures are |
+| meter, report, report_terms | One station's running figures, the span and its slices, and the terms that their claims use |
+| progress | Flushing the output during long work |
+
+In a round, each worker answers with the earliest time among its waiting events and its messages that
+have no receipt yet. The least answer is the settled time. A receipt says which round its sender has
+answered in, and a worker that's behind works out its own answer before it takes the receipt. So no
+message slips between two answers.
+
+An event that was sent by mistake can go round and round the stations, just ahead of its
+cancellation. So a worker that undoes far more than it keeps turns *wary*, and runs ahead only as far
+as its settled work earns. That lets the cancellations catch up.
+
+A worker that gets no receipts from another sends it only a few of its messages again, as probes.
+The first receipt brings back the rest.
+
+Each module's tests are beside it. The command's are in main, report_output, max_states, refusals and
+recorded_runs, and the last compares whole outputs with those in src/recorded/. model_files writes the
+tests' models, and samples and plain_report have the plain versions that the tests compare with. The
+scripts in test/ run the built program on large and slow cases.

@@ -8,11 +8,29 @@ const recorded_help: [u8] = embed "recorded/help.txt"
 const recorded_workshop: [u8] = embed "recorded/workshop.txt"
 const recorded_wary_workers: [u8] = embed "recorded/wary_workers.txt"
 const recorded_probes: [u8] = embed "recorded/probes.txt"
+const readme: [u8] = embed "../README.md"
+const bakery: [u8] = embed "../examples/bakery.json"
 
 fn expect_recorded(source: [u8], options: Str, recorded: [u8]) {
   with_tool(() => {
     expect run_command("- {options}", input: source)
       == CommandResult { stdout: recorded.utf8_lossy() }
+  })
+}
+
+// Whether the README has an indented block with just these lines.
+fn readme_shows(block: Str) -> Bool {
+  indented = block.lines().map(line => "    {line}\n").join("")
+  readme.contains("\n\n{indented}\n")
+}
+
+test "the README shows its model, and just what each of its commands prints" with scenarios {
+  expect readme_shows(bakery.utf8_lossy())
+  with_tool(() => {
+    for options in [" --history", " --report --quiet", ""] {
+      output = run_command("-{options}", input: bakery).stdout
+      expect readme_shows("$ tmp/main examples/bakery.json{options}\n{output}")
+    }
   })
 }
 
