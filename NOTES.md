@@ -32,8 +32,8 @@ None.
 - One coordinator gathers every worker's answer in each round. While it can't reach a worker, work
   goes on but nothing more is settled.
 - There's no window by default, so memory grows with `--speed`.
-- Every tick costs time for every worker, even an idle one. Ticks are only skipped while a worker is
-  wary and nothing can happen until the next poll. They still count in the lines.
+- Ticks are only skipped while a worker is wary and nothing can happen until the next poll. They still
+  count in the lines.
 - Jobs are numbered from 0 in the order of their stations. Of arrivals at the same time, the lower
   job goes first.
 - Besides its own settings, a station's draws depend only on the model's seed, its place in the file
@@ -42,16 +42,15 @@ None.
 - A service time is 1 to 10^9, and `until` is at most 10^18, so that times can't overflow. A station's
   name is one ASCII word, and an unknown field is refused.
 - Each worker owns a run of neighboring stations, in the file's order. Spare workers stay idle, but
-  still answer every round.
+  still answer every round, and cost time in every tick.
 - A rollback rewinds the whole worker, and not just the one station. Its cancellations go out at once,
-  even for an event that it will send again unchanged.
+  even for an event that it will send again unchanged. Its line counts only those for other workers.
 - A worker's waste is the events that it has undone, less 8 for each state that it has released since.
   It's wary while that's more than 200 above the number of states that it holds. It then runs nothing
   past the settled time, except that a release which leaves it wary lets it run 4 events for each state.
-- A rollback's line counts only the cancellations that go to other workers.
 - Every count in the output is in plain digits, with no commas.
-- "Settled up to time T" leaves T itself open. A worker hears of it in the next round's poll.
-- An event is printed once every worker has heard that it's settled.
+- "Settled up to time T" leaves T itself open. A worker hears of it in the next round's poll, and
+  an event is printed once every worker has heard that it's settled.
 - An unconfirmed message is sent again after twice `--delay`, and an unanswered poll after `--period`.
   Once a worker has left retries unanswered for six times `--delay`, each sender retries only 32 of
   its messages to it. The rest are all sent as soon as it confirms any.
@@ -60,8 +59,4 @@ None.
 - `--loss 100` is refused, since the run could never end.
 - The same model and options always give the same output.
 - `--in-order` ignores the options about workers and the network.
-- A job that leaves a station at a slice's end is done in that slice, and comes to its next station
-  in the next one. So neither station holds it in between.
-- A job whose last service ends just at `until` counts in `left`. One that's bound for another
-  station then hasn't left the model.
-- `--quiet` wins over `--history`, and leaves out the `total` lines too.
+- `--quiet` wins over `--history`.
