@@ -159,7 +159,7 @@ These were measured by hand, so take them as a rough guide. A blank means that t
 
 ## What's proved
 
-`stet prove` checks that the statements in this section hold for every model and every run.
+A proof covers every model and every run, while a test tries only some. `stet prove` checks the proofs.
 
 **The settled history equals the run in order,** whatever the workers, faults, `--window` and
 `--max-states`. A model has only one history: its first jobs come, each station serves its jobs one
